@@ -1,0 +1,27 @@
+# Notes
+
+## Open questions
+The spec is a short brief. Where it's silent, the program mostly follows the US rule for returning
+student aid (34 CFR 668.22). These choices move money, so the owner should confirm them.
+
+1. **Is a short module refunded by how much of the term had passed, or of the module?** The spec
+   says the term, so that's the default. It can refund part of a module that's over, and keep part
+   of one that hadn't begun. A scale can ask to be measured over each course's own dates instead.
+2. **Which date is effective?** The first notice or the last attendance, whichever is later. With no
+   notice it's the last attendance, so a student who just stops coming can get more back than one
+   who stops on the same day and gives notice a week later.
+3. **Does leave that the student never came back from shorten the term?** No. Otherwise a student
+   whose leave ran to the end of term would have "completed" all of it, and get nothing back.
+4. **How long is a long break, and how long is the allowed gap?** Five days and 45 days, unless the
+   bursar gives others. The gap runs from the end of the courses that the student had begun.
+5. **Does a confirmation hold for good?** No. It lapses if the module's first day passes without the
+   student, or if they give notice after confirming.
+
+## Rules that must always hold
+1. A date counts once, however many courses cover it.
+2. A day in a long break is in neither the completed count nor the scheduled count.
+3. A student who's confirmed for a later module within the allowed gap hasn't withdrawn.
+4. Leaving later never increases a course's refund.
+5. A refund is what the course's scale gives: never negative, and never more than its tuition.
+6. The dates given for a refund's drops are exactly the days on which it drops.
+7. Nobody is charged for a day of approved leave.
