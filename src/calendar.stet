@@ -1,0 +1,103 @@
+// Which days count, and how far through them a student had got by a date.
+import ./spans { Day, Run, covers }
+
+pub data Progress {
+  completed: Size,
+  remaining: Size,  // the class days that were still to come
+}
+
+pub fn Progress.scheduled(self) -> Int { @completed + @remaining }
+
+pub spec fn Progress.is_no_further_than(self, other: Progress) -> Bool {
+  @completed <= other.completed and @remaining >= other.remaining
+}
+
+pub type Calendar {
+  pub readonly class_days: List<Day>,    // in a course, and not in a long break
+  pub readonly counted_days: List<Day>,  // the class days that aren't in a leave
+}
+  // No date is listed twice.
+  claim is_rising(@class_days) and is_rising(@counted_days)
+
+pub spec fn is_rising(days: [Day]) -> Bool {
+  every later in 0..days.size {
+    every earlier in 0..later { days[earlier] < days[later] }
+  }
+}
+
+pub fn Calendar.new(courses: [Run], long_breaks: [Run], leaves: [Run]) -> Calendar {
+  claim every day: Day {
+    result.class_days.has(day) == (covers(courses, day) and not covers(long_breaks, day))
+  }
+
+  claim every day: Day {
+    result.counted_days.has(day) == (result.class_days.has(day) and not covers(leaves, day))
+  }
+
+  class_days = without(days_of(courses), long_breaks)
+  Calendar { counted_days: without(class_days, leaves), class_days }
+}
+
+// Lists each day that any of the runs covers.
+fn days_of(runs: [Run]) -> List<Day> {
+  claim is_rising(result)
+  claim every day: Day { result.has(day) == covers(runs, day) }
+
+  var days = List<Day>()
+  earliest = runs.min_by(run => run.first) else return days
+  latest = runs.max_by(run => run.last) else return days
+  for day in earliest.first..latest.last + 1 {
+    invariant is_rising(days)
+    invariant every other: Day { days.has(other) == (other < day and covers(runs, other)) }
+
+    if runs.any(run => run.has(day)) { days.push(day) }
+  }
+
+  days
+}
+
+fn without(days: [Day], runs: [Run]) -> List<Day> {
+  claim if is_rising(days) { is_rising(result) }
+  claim every day: Day { result.has(day) == (days.has(day) and not covers(runs, day)) }
+
+  days.filter(day => not runs.any(run => run.has(day)))
+}
+
+// The progress of a student who leaves at the end of `day`.
+//
+// The clock stops at the last counted day. So a leave that the student came back from is in neither
+// count, but one that they didn't come back from is still to come, and can't finish the term for
+// them.
+pub fn Calendar.progress_on(self, day: Int) -> Progress {
+  claim result.completed == @counted_days.count(counted => counted <= day)
+  claim result.remaining
+    == if result.completed == 0 {
+      @class_days.size
+    } else {
+      @class_days.count(class_day => class_day > @counted_days[result.completed - 1])
+    }
+
+  completed = count_through(@counted_days, day)
+  passed = if completed == 0 { 0 } else { count_through(@class_days, @counted_days[completed - 1]) }
+  Progress { completed, remaining: @class_days.size - passed }
+}
+
+fn count_through(days: [Day], last: Int) -> Size {
+  proved require is_rising(days)
+  claim result <= days.size
+  claim every at, day in days { (at < result) == (day <= last) }
+  claim result == days.count(day => day <= last)
+  claim days.size - result == days.count(day => day > last)
+
+  days.partition_point(day => day <= last)
+}
+
+pub proof fn progress_never_goes_back(calendar: Calendar, earlier: Int, later: Int) {
+  require earlier <= later
+  claim calendar.progress_on(earlier).is_no_further_than(calendar.progress_on(later))
+}
+
+pub proof fn only_counted_days_make_progress(calendar: Calendar, earlier: Int, later: Int) {
+  require earlier <= later, every day in calendar.counted_days { not earlier < day <= later }
+  claim calendar.progress_on(earlier) == calendar.progress_on(later)
+}
