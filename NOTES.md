@@ -24,4 +24,4 @@ student aid (34 CFR 668.22). These choices move money, so the owner should confi
 4. Leaving later never increases a course's refund.
 5. A refund is what the course's scale gives: never negative, and never more than its tuition.
 6. The dates given for a refund's drops are exactly the days on which it drops.
-7. Nobody is charged for a day of approved leave.
+7. A refund never drops on a day of approved leave.

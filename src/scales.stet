@@ -4,7 +4,7 @@ import ./calendar { Progress }
 pub type Money = Decimal(2)
 pub type Amount = Money where it >= 0, "can't be negative"
 
-type Hundredths = Decimal(2)
+pub type Hundredths = Decimal(2)
 pub type Percent = Hundredths where 0 <= it <= 100, "must be from 0 to 100"
 
 // A student who has completed no more than `through_percent` gets `refund_percent` back.

@@ -1,0 +1,61 @@
+// One course's refund on each date, and the dates on which it drops.
+import time { Date }
+import ./calendar { Calendar, is_rising, only_counted_days_make_progress, progress_never_goes_back }
+import ./scales { Amount, Scale }
+import ./spans { Day }
+
+// All that a course's refund depends on, apart from the date.
+pub data Schedule { tuition: Amount, scale: Scale, calendar: Calendar }
+
+// A withdrawal that's effective `on` this date gets `refund`, which is less than the day before.
+pub data Drop { on: Date, refund: Amount }
+
+pub fn Schedule.refund_on(self, day: Int) -> Amount {
+  claim 0 <= result <= @tuition
+
+  @scale.refund_at(@tuition, @calendar.progress_on(day))
+}
+
+pub fn Schedule.drops_on(self, day: Day) -> Bool { @refund_on(day) < @refund_on(day - 1) }
+
+// Lists every drop in order, whether it's before or after the student left.
+pub fn Schedule.drops(self) -> List<Drop> {
+  claim is_rising(result.map(drop => drop.on.day_number()))
+  claim every day: Day {
+    @drops_on(day) == any drop in result { drop.on.day_number() == day }
+  }
+
+  claim every drop in result { drop.refund == @refund_on(drop.on.day_number()) }
+
+  prove every day: Day {
+    if @drops_on(day) { @calendar.counted_days.has(day) }
+  } by {
+    only_counted_days_drop(self, day)
+  }
+
+  days = @calendar.counted_days.filter(day => @drops_on(day))
+  days.map(day => Drop { on: Date.from_day_number(day), refund: @refund_on(day) })
+}
+
+pub proof fn refund_never_rises(schedule: Schedule, earlier: Int, later: Int) {
+  require earlier <= later
+  claim schedule.refund_on(later) <= schedule.refund_on(earlier)
+
+  progress_never_goes_back(schedule.calendar, earlier, later)
+  scales.going_further_never_refunds_more(
+    schedule.scale,
+    schedule.tuition,
+    schedule.calendar.progress_on(earlier),
+    schedule.calendar.progress_on(later),
+  )
+}
+
+// So a day of leave, of a long break or between modules never costs the student anything.
+pub proof fn only_counted_days_drop(schedule: Schedule, day: Day) {
+  claim schedule.calendar.counted_days.has(day)
+    or schedule.refund_on(day) == schedule.refund_on(day - 1)
+
+  if not schedule.calendar.counted_days.has(day) {
+    only_counted_days_make_progress(schedule.calendar, day - 1, day)
+  }
+}
