@@ -1,0 +1,77 @@
+// What the bursar supplies, and the mistakes in it that are refused.
+import time { Date }
+import ./scales { Amount, Scale }
+import ./spans { Length, Span }
+
+pub type Name = Text where not it.is_blank(), "can't be blank"
+pub type Gap = Int where it >= 0
+
+// A full-term course or a short module.
+pub data Course { name: Name, dates: Span, tuition: Amount, scale: Text }
+
+// One student's term. It's the same whenever they leave.
+pub data Enrollment {
+  courses: List<Course>,
+  scales: Map<Text, Scale>,
+  breaks: List<Span> = [],
+  leaves: List<Span> = [],      // only those that were approved
+  long_break_days: Length = 5,  // a break of at least this many days doesn't count
+  allowed_gap_days: Gap = 45,   // how soon a confirmed module has to begin
+}
+
+// The student's word, given `on` a date, that they'll attend a course.
+pub data Confirmation { course: Text, on: Date }
+
+// What's known on the date `as_of` about a student who has stopped attending.
+pub data Departure {
+  as_of: Date,
+  last_attendance: Date? = none,  // none if they never attended
+  notices: List<Date> = [],       // when they said that they were withdrawing
+  confirmations: List<Confirmation> = [],
+} where last_attendance is not none or notices.size > 0, "needs a last attendance or a notice"
+
+pub type Problem =
+  | no_class_days
+  | repeated_course(Text)
+  | unknown_scale(Text)
+  | unknown_course(Text)
+  | future_date(Date)
+  | tuition_too_large
+
+Problem is Shown {
+  fn text(self) -> Text {
+    match self {
+      :no_class_days => "no course has a day outside the long breaks"
+      :repeated_course(name) => "two courses are named \"{name}\""
+      :unknown_scale(name) => "there's no scale named \"{name}\""
+      :unknown_course(name) => "a confirmation is for \"{name}\", which isn't one of the courses"
+      :future_date(date) => "an attendance, notice or confirmation on {date} is later than as_of"
+      :tuition_too_large => "the tuition is too large to add up"
+    }
+  }
+}
+
+pub fn check(enrollment: Enrollment, departure: Departure) {
+  var names = Set<Text>()
+  var total: Amount = 0
+  for course in enrollment.courses {
+    if not names.add(course.name) { fail Problem.repeated_course(course.name) }
+    if not enrollment.scales.has(course.scale) { fail Problem.unknown_scale(course.scale) }
+    total = total.checked_add(course.tuition) else fail Problem.tuition_too_large
+  }
+
+  for confirmation in departure.confirmations {
+    if not names.has(confirmation.course) { fail Problem.unknown_course(confirmation.course) }
+  }
+
+  // A mistyped year here would otherwise take away the whole refund.
+  for date in departure.dates() {
+    if date > departure.as_of { fail Problem.future_date(date) }
+  }
+}
+
+fn Departure.dates(self) -> List<Date> {
+  var dates = @notices + @confirmations.map(confirmation => confirmation.on)
+  if @last_attendance is some(date) { dates.push(date) }
+  dates
+}

@@ -1,0 +1,35 @@
+import ./samples { course, date, departure, two_modules }
+import ./scales { Money }
+
+fn check_courses(courses: List<Course>) {
+  check(Enrollment { ..two_modules(), courses }, departure("10-01", "09-30"))
+}
+
+test "everything may have happened on the day of the assessment" {
+  check(two_modules(), departure("09-30", "09-30", ["09-30"], [("Biology", "09-30")]))
+}
+
+test "nothing may have happened after it" {
+  late = each(
+    departure("09-30", "10-01"),
+    departure("09-30", notices: ["09-01", "10-01"]),
+    departure("09-30", "09-01", confirmed: [("Biology", "10-01")]),
+  )
+  expect check(two_modules(), late) fails :future_date(day) and day == date("10-01")
+}
+
+test "a name has to mean exactly one thing" {
+  art = course("Art", "09-01", "09-30")
+  expect check_courses([art, art]) fails :repeated_course("Art")
+  expect check_courses([Course { ..art, scale: "short" }]) fails :unknown_scale("short")
+  expect check(
+    two_modules(),
+    departure("10-01", "09-30", confirmed: [("Art", "09-30")]),
+  ) fails :unknown_course("Art")
+}
+
+test "tuition that can't be added up is refused" {
+  largest = course("Art", "09-01", "09-30", Money.units(Int.max_value()))
+  check_courses([largest])
+  expect check_courses([largest, course("Law", "09-01", "09-30", 0.01)]) fails :tuition_too_large
+}
