@@ -25,3 +25,10 @@ student aid (34 CFR 668.22). These choices move money, so the owner should confi
 5. A refund is what the course's scale gives: never negative, and never more than its tuition.
 6. The dates given for a refund's drops are exactly the days on which it drops.
 7. A refund never drops on a day of approved leave.
+
+## Other rules
+- A confirmation given on the same day as a notice stands.
+- If a module begins in a long break or a leave, the student is due on the next day that counts.
+- A student who never attended is taken to have stopped on the day of their first notice.
+- Any notice ends a leave, and a leave that hasn't begun by `as_of` doesn't hold off a withdrawal.
+- If no day counts after a leave, the student is on leave through its last day, and then withdrawn.

@@ -1,5 +1,6 @@
 // What the bursar supplies, and the mistakes in it that are refused.
 import time { Date }
+import ./calendar { Calendar }
 import ./scales { Amount, Scale }
 import ./spans { Length, Span }
 
@@ -17,6 +18,15 @@ pub data Enrollment {
   leaves: List<Span> = [],      // only those that were approved
   long_break_days: Length = 5,  // a break of at least this many days doesn't count
   allowed_gap_days: Gap = 45,   // how soon a confirmed module has to begin
+}
+
+// The calendar of some of the enrollment's courses, with its long breaks and its leaves.
+pub fn Enrollment.calendar_of(self, courses: [Course]) -> Calendar {
+  Calendar.new(
+    courses.map(course => course.dates.run()),
+    spans.long_runs(@breaks.map(span => span.run()), @long_break_days),
+    @leaves.map(span => span.run()),
+  )
 }
 
 // The student's word, given `on` a date, that they'll attend a course.

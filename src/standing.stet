@@ -1,0 +1,87 @@
+// The effective date, and each reason why a student who stopped attending hasn't withdrawn.
+import ./calendar { Calendar }
+import ./records { Course, Departure, Enrollment }
+import ./spans { Day }
+
+// The first notice or the last attendance, whichever is later.
+pub fn effective_day(departure: Departure) -> Day {
+  claim departure.last_attendance?.day_number() == result
+    or any notice in departure.notices { notice.day_number() == result }
+  claim if departure.last_attendance is some(attended) { attended.day_number() <= result }
+  claim departure.notices.is_empty()
+    or any notice in departure.notices { notice.day_number() <= result }
+  claim departure.last_attendance?.day_number() == result
+    or every notice in departure.notices { result <= notice.day_number() }
+
+  stopped = stopped_day(departure)
+  max(stopped, first_notice(departure) else stopped)
+}
+
+fn first_notice(departure: Departure) -> Day? {
+  departure.notices.map(notice => notice.day_number()).min()
+}
+
+// The last attendance, or the first notice of a student who never attended.
+pub fn stopped_day(departure: Departure) -> Day {
+  departure.last_attendance?.day_number() else first_notice(departure) else never
+}
+
+pub fn has_finished(departure: Departure, term: Calendar) -> Bool {
+  departure.last_attendance is some(attended)
+    and term.class_days.all(day => day <= attended.day_number())
+}
+
+// The earliest confirmed module that the student can still come back for.
+pub fn next_module(enrollment: Enrollment, departure: Departure, term: Calendar) -> Course? {
+  stopped = stopped_day(departure)
+  gap_start = end_of_begun_courses(enrollment.courses, stopped)
+  awaited = enrollment.courses.filter(course => {
+    first = course.dates.first.day_number()
+    first > stopped
+      and first - gap_start <= enrollment.allowed_gap_days
+      and is_confirmed(departure, course)
+      and departure.as_of.day_number() <= due_at(course, term)
+  })
+
+  awaited.min_by(course => course.dates.first.day_number())
+}
+
+// The end of the courses that had begun by `stopped`, or that day itself if they're all over.
+fn end_of_begun_courses(courses: [Course], stopped: Day) -> Day {
+  var end = stopped
+  for course in courses {
+    run = course.dates.run()
+    if run.first <= stopped { end = max(end, run.last) }
+  }
+
+  end
+}
+
+// A notice takes back a confirmation from an earlier day.
+fn is_confirmed(departure: Departure, course: Course) -> Bool {
+  departure.confirmations.any(confirmation => {
+    confirmation.course == course.name
+      and departure.notices.all(notice => notice.day_number() <= confirmation.on.day_number())
+  })
+}
+
+// The day by which a student has to be back for a module. A break or a leave at its start puts it
+// off.
+pub fn due_at(course: Course, term: Calendar) -> Day {
+  first = course.dates.first.day_number()
+  term.counted_days.first_where(day => day >= first) else first
+}
+
+// If the student is on leave, returns the day by which they have to be back. That's the first
+// counted day after the leave, or the leave's last day if the term has no more.
+pub fn due_from_leave(enrollment: Enrollment, departure: Departure, term: Calendar) -> Day? {
+  if not departure.notices.is_empty() { return none }
+
+  today = departure.as_of.day_number()
+  begun = enrollment.leaves.map(leave => leave.run()).filter(leave => leave.first <= today)
+  latest = try begun.max_by(leave => leave.last)
+  if stopped_day(departure) >= latest.last { return none }
+
+  due = term.counted_days.first_where(day => day > latest.last) else latest.last
+  if today <= due { due } else { none }
+}

@@ -1,0 +1,84 @@
+import ./samples { course, date, departure, span, two_modules }
+
+fn day(month_and_day: Str) -> Day { date(month_and_day).day_number() }
+
+fn Enrollment.term(self) -> Calendar { @calendar_of(@courses) }
+
+fn Enrollment.awaits(self, student: Departure) -> Text {
+  next_module(self, student, @term())?.name else "nothing"
+}
+
+fn confirmed_as_of(as_of: Str, notices: [Str] = []) -> Departure {
+  departure(as_of, "09-20", notices, confirmed: [("Biology", "09-25")])
+}
+
+test "the effective date is the later of the first notice and the last attendance" {
+  expect effective_day(departure("12-01", "09-10")) == day("09-10")
+  expect effective_day(departure("12-01", "09-10", ["09-20", "09-15"])) == day("09-15")
+  expect effective_day(departure("12-01", "09-10", ["09-20", "09-05"])) == day("09-10")
+  expect effective_day(departure("12-01", notices: ["08-20"])) == day("08-20")
+}
+
+test "only attending the last class day finishes the term" {
+  term = Enrollment { ..two_modules(), breaks: [span("11-26", "11-30")] }.term()
+  expect has_finished(departure("12-01", "11-25"), term)
+  expect not has_finished(departure("12-01", "11-24", ["12-01"]), term)
+  expect not has_finished(departure("12-01", notices: ["12-01"]), term)
+}
+
+test "a module has to be confirmed, and still ahead" {
+  expect two_modules().awaits(confirmed_as_of("10-05")) == "Biology"
+  expect two_modules().awaits(departure("10-05", "09-20")) == "nothing"
+  expect two_modules().awaits(departure("11-01", "11-01", confirmed: [("Biology", "09-25")]))
+    == "nothing"
+}
+
+test "the gap runs from the end of the module that was left, and includes its last day" {
+  student = confirmed_as_of("10-05")
+  expect Enrollment { ..two_modules(), allowed_gap_days: 32 }.awaits(student) == "Biology"
+  expect Enrollment { ..two_modules(), allowed_gap_days: 31 }.awaits(student) == "nothing"
+}
+
+test "a confirmation lapses once the module's first counted day is missed" {
+  expect two_modules().awaits(confirmed_as_of("11-01")) == "Biology"
+  expect two_modules().awaits(confirmed_as_of("11-02")) == "nothing"
+
+  late_start = Enrollment { ..two_modules(), breaks: [span("10-30", "11-03")] }
+  expect late_start.awaits(confirmed_as_of("11-04")) == "Biology"
+  expect late_start.awaits(confirmed_as_of("11-05")) == "nothing"
+}
+
+test "only a notice from a later day takes back a confirmation" {
+  expect two_modules().awaits(confirmed_as_of("10-05", [each("09-24", "09-25")])) == "Biology"
+  expect two_modules().awaits(confirmed_as_of("10-05", ["09-24", "09-26"])) == "nothing"
+}
+
+test "a student who misses one confirmed module is awaited at the next" {
+  var enrollment = two_modules()
+  enrollment.courses.push(course("Chemistry", "10-10", "10-20"))
+  both = [("Biology", "09-25"), ("Chemistry", "09-25")]
+  expect enrollment.awaits(departure("10-10", "09-20", confirmed: both)) == "Chemistry"
+  expect enrollment.awaits(departure("10-11", "09-20", confirmed: both)) == "Biology"
+}
+
+test "a leave lasts until the next counted day, unless the student returns or gives notice" {
+  enrollment = Enrollment { ..two_modules(), leaves: [span("09-21", "09-30")] }
+  term = enrollment.term()
+  expect due_from_leave(enrollment, departure(each("09-21", "11-01"), "09-18"), term)
+    == day("11-01")
+
+  not_on_leave = each(
+    departure("09-20", "09-18"),
+    departure("11-02", "09-18"),
+    departure("11-01", "11-01"),
+    departure("09-25", "09-18", ["09-24"]),
+  )
+  expect due_from_leave(enrollment, not_on_leave, term) is none
+}
+
+test "a leave that outlasts the term ends on its own last day" {
+  enrollment = Enrollment { ..two_modules(), leaves: [span("09-21", "12-10")] }
+  term = enrollment.term()
+  expect due_from_leave(enrollment, departure("12-10", "09-18"), term) == day("12-10")
+  expect due_from_leave(enrollment, departure("12-11", "09-18"), term) is none
+}
