@@ -1,0 +1,92 @@
+// The library's entry point. `assess` says whether a student withdrew, and what they get back.
+import time { Date }
+import ./calendar { Calendar }
+import ./records { Course, Departure, Enrollment, Problem }
+import ./refunds { Drop, Schedule }
+import ./scales { Amount }
+import ./spans { Day }
+import ./standing
+
+// The counts are the term's. If the student hasn't withdrawn, they're as if they had.
+pub data Assessment { standing: Standing, days_completed: Int, days_scheduled: Int }
+
+// Only a withdrawal has refunds.
+pub type Standing = withdrew(Withdrawal) | between_modules(NextModule) | on_leave(Leave) | finished
+
+pub data Withdrawal { effective_date: Date, total_refund: Amount, courses: List<CourseRefund> }
+pub data NextModule { course: Text, return_by: Date }
+pub data Leave { return_by: Date }
+
+// The counts are of the period that the course's scale is measured over.
+pub data CourseRefund {
+  course: Text,
+  days_completed: Int,
+  days_scheduled: Int,
+  refund: Amount,
+  earned: Amount,  // the rest of the tuition, which the school keeps
+  drops: List<Drop>,
+}
+
+// Fails with a `records.Problem` if the records don't fit together.
+pub fn assess(enrollment: Enrollment, departure: Departure) -> Assessment {
+  records.check(enrollment, departure)
+  term = enrollment.calendar_of(enrollment.courses)
+  if term.class_days.is_empty() { fail Problem.no_class_days }
+
+  progress = term.progress_on(standing.effective_day(departure))
+  Assessment {
+    standing: standing_of(enrollment, departure, term),
+    days_completed: progress.completed,
+    days_scheduled: progress.scheduled(),
+  }
+}
+
+fn standing_of(enrollment: Enrollment, departure: Departure, term: Calendar) -> Standing {
+  if standing.has_finished(departure, term) { return :finished }
+
+  if standing.next_module(enrollment, departure, term) is some(course) {
+    return_by = Date.from_day_number(standing.due_at(course, term))
+    return :between_modules(NextModule { course: course.name, return_by })
+  }
+
+  if standing.due_from_leave(enrollment, departure, term) is some(due) {
+    return :on_leave(Leave { return_by: Date.from_day_number(due) })
+  }
+
+  :withdrew(withdrawal_on(standing.effective_day(departure), enrollment, term))
+}
+
+fn withdrawal_on(day: Day, enrollment: Enrollment, term: Calendar) -> Withdrawal {
+  courses = enrollment.courses.map(course => {
+    refund_of(course.name, schedule_of(course, enrollment, term), day)
+  })
+
+  Withdrawal {
+    effective_date: Date.from_day_number(day),
+    total_refund: courses.sum(course => course.refund),
+    courses,
+  }
+}
+
+fn schedule_of(course: Course, enrollment: Enrollment, term: Calendar) -> Schedule {
+  scale = enrollment.scales.get(course.scale) else panic("the records were checked")
+  period = match scale.measured_over {
+    :term => term
+    :course => enrollment.calendar_of([course])
+  }
+
+  Schedule { tuition: course.tuition, scale, calendar: period }
+}
+
+fn refund_of(course: Str, schedule: Schedule, day: Day) -> CourseRefund {
+  progress = schedule.calendar.progress_on(day)
+  refund = schedule.refund_on(day)
+  CourseRefund {
+    course,
+    days_completed: progress.completed,
+    days_scheduled: progress.scheduled(),
+    refund,
+    earned: schedule.tuition - refund,
+    drops: schedule.drops(),
+  }
+}

@@ -1,0 +1,88 @@
+import ./samples { course, date, departure, span, standard_scale, two_modules }
+import ./scales { Scale }
+
+fn Assessment.withdrawal(self) -> Withdrawal {
+  :withdrew(withdrawal) = @standing else panic("the student hasn't withdrawn")
+  withdrawal
+}
+
+fn Assessment.amounts(self) -> Text {
+  @withdrawal().courses.map(each_course => "{each_course.refund}").join(" ")
+}
+
+fn Assessment.counts(self) -> (Int, Int) { (@days_completed, @days_scheduled) }
+
+test "a withdrawal has a date, counts, and each course's refund and drops" {
+  assessment = assess(two_modules(), departure("09-20", "09-10", ["09-15"]))
+  expect assessment.counts() == (15, 60)
+
+  withdrawal = assessment.withdrawal()
+  expect withdrawal.effective_date == date("09-15") and withdrawal.total_refund == 800
+  expect withdrawal.courses[1] == CourseRefund {
+    course: "Biology",
+    days_completed: 15,
+    days_scheduled: 60,
+    refund: 300,
+    earned: 300,
+    drops: [
+      Drop { on: date("09-01"), refund: 540 },
+      Drop { on: date("09-07"), refund: 300 },
+      Drop { on: date("09-16"), refund: 150 },
+      Drop { on: date("11-01"), refund: 0 },
+    ],
+  }
+}
+
+test "a scale may be measured over each course" {
+  var enrollment = two_modules()
+  enrollment.scales["standard"] = Scale { ..standard_scale(), measured_over: :course }
+  assessment = assess(enrollment, departure("09-20", "09-15"))
+  expect assessment.counts() == (15, 60) and assessment.amounts() == "250.00 600.00"
+}
+
+test "a notice before the term completes nothing" {
+  assessment = assess(two_modules(), departure("08-20", notices: ["08-20"]))
+  expect assessment.counts() == (0, 60) and assessment.amounts() == "1000.00 600.00"
+}
+
+test "short breaks count, unless together they make a long one" {
+  short = Enrollment { ..two_modules(), breaks: [span("09-05", "09-08")] }
+  expect assess(short, departure("09-20", "09-20")).counts() == (20, 60)
+  expect assess(Enrollment { ..short, long_break_days: 4 }, departure("09-20", "09-20")).counts()
+    == (16, 56)
+
+  joined = Enrollment { ..short, breaks: [span("09-09", "09-09"), span("09-05", "09-08")] }
+  expect assess(joined, departure("09-20", "09-20")).counts() == (15, 55)
+}
+
+test "a student between modules who doesn't come back withdrew when they left" {
+  confirmed = [("Biology", "09-30")]
+  expect assess(two_modules(), departure("10-15", "09-30", confirmed: confirmed)).standing
+    == :between_modules(NextModule { course: "Biology", return_by: date("11-01") })
+
+  missed = assess(two_modules(), departure("11-02", "09-30", confirmed: confirmed))
+  expect missed.withdrawal().effective_date == date("09-30") and missed.amounts() == "250.00 150.00"
+}
+
+test "a student who doesn't come back from leave loses nothing by it" {
+  enrollment = Enrollment { ..two_modules(), leaves: [span("09-06", "11-30")] }
+  expect assess(enrollment, departure("10-01", "09-05")).standing
+    == :on_leave(Leave { return_by: date("11-30") })
+
+  gone =
+    assess(enrollment, each(departure("12-01", "09-05"), departure("12-01", "09-05", ["11-20"])))
+  expect gone.counts() == (5, 60) and gone.amounts() == "900.00 540.00"
+}
+
+test "a student who attends to the end has finished" {
+  expect assess(two_modules(), departure("12-05", "11-30", ["12-01"]))
+    == Assessment { standing: :finished, days_completed: 60, days_scheduled: 60 }
+}
+
+test "a term with no class days is refused" {
+  empty = each(
+    Enrollment { ..two_modules(), courses: [] },
+    Enrollment { ..two_modules(), breaks: [span("01-01", "12-31")] },
+  )
+  expect assess(empty, departure("09-20", "09-20")) fails Problem.no_class_days
+}
