@@ -31,8 +31,29 @@ pub fn has_finished(departure: Departure, term: Calendar) -> Bool {
     and term.class_days.all(day => day <= attended.day_number())
 }
 
+// The student has confirmed a later module that hasn't begun, and has given no notice since. It
+// begins within the allowed gap of their last attendance, or of the end of a course they had begun.
+pub spec fn is_confirmed_in_time(enrollment: Enrollment, departure: Departure) -> Bool {
+  stopped = stopped_day(departure)
+  any later in enrollment.courses, confirmation in departure.confirmations {
+    first = later.dates.first.day_number()
+    confirmation.course == later.name
+      and stopped < first
+      and departure.as_of.day_number() <= first
+      and (every notice in departure.notices {
+        notice.day_number() <= confirmation.on.day_number()
+      })
+      and (first - stopped <= enrollment.allowed_gap_days or any left in enrollment.courses {
+        left.dates.first.day_number() <= stopped
+          and first - left.dates.last.day_number() <= enrollment.allowed_gap_days
+      })
+  }
+}
+
 // The earliest confirmed module that the student can still come back for.
 pub fn next_module(enrollment: Enrollment, departure: Departure, term: Calendar) -> Course? {
+  claim if is_confirmed_in_time(enrollment, departure) { result is not none }
+
   stopped = stopped_day(departure)
   gap_start = end_of_begun_courses(enrollment.courses, stopped)
   awaited = enrollment.courses.filter(course => {
@@ -48,6 +69,11 @@ pub fn next_module(enrollment: Enrollment, departure: Departure, term: Calendar)
 
 // The end of the courses that had begun by `stopped`, or that day itself if they're all over.
 fn end_of_begun_courses(courses: [Course], stopped: Day) -> Day {
+  claim result >= stopped
+  claim every course in courses {
+    if course.dates.first.day_number() <= stopped { result >= course.dates.last.day_number() }
+  }
+
   var end = stopped
   for course in courses {
     run = course.dates.run()
@@ -68,6 +94,8 @@ fn is_confirmed(departure: Departure, course: Course) -> Bool {
 // The day by which a student has to be back for a module. A break or a leave at its start puts it
 // off.
 pub fn due_at(course: Course, term: Calendar) -> Day {
+  claim result >= course.dates.first.day_number()
+
   first = course.dates.first.day_number()
   term.counted_days.first_where(day => day >= first) else first
 }

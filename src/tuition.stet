@@ -1,4 +1,6 @@
 // The library's entry point. `assess` says whether a student withdrew, and what they get back.
+part guarantees
+
 import time { Date }
 import ./calendar { Calendar }
 import ./records { Course, Departure, Enrollment, Problem }
@@ -29,6 +31,15 @@ pub data CourseRefund {
 
 // Fails with a `records.Problem` if the records don't fit together.
 pub fn assess(enrollment: Enrollment, departure: Departure) -> Assessment {
+  claim if succeeds and standing.is_confirmed_in_time(enrollment, departure) {
+    result.standing is not :withdrew(_)
+  }
+
+  claim if succeeds and result.standing is :withdrew(withdrawal) {
+    withdrawal.effective_date.day_number() == standing.effective_day(departure)
+      and follows_the_scales(withdrawal, enrollment)
+  }
+
   records.check(enrollment, departure)
   term = enrollment.calendar_of(enrollment.courses)
   if term.class_days.is_empty() { fail Problem.no_class_days }
@@ -57,6 +68,13 @@ fn standing_of(enrollment: Enrollment, departure: Departure, term: Calendar) -> 
 }
 
 fn withdrawal_on(day: Day, enrollment: Enrollment, term: Calendar) -> Withdrawal {
+  claim result.effective_date.day_number() == day
+  claim result.total_refund == result.courses.sum(course => course.refund)
+  claim result.courses.size == enrollment.courses.size
+  claim every at, course in enrollment.courses {
+    result.courses[at] == refund_of(course.name, schedule_of(course, enrollment, term), day)
+  }
+
   courses = enrollment.courses.map(course => {
     refund_of(course.name, schedule_of(course, enrollment, term), day)
   })
