@@ -101,3 +101,40 @@ pub proof fn only_counted_days_make_progress(calendar: Calendar, earlier: Int, l
   require earlier <= later, every day in calendar.counted_days { not earlier < day <= later }
   claim calendar.progress_on(earlier) == calendar.progress_on(later)
 }
+
+// Every date from the year 0 to the year 9999, once each.
+pub spec fn all_days() -> [Int] { range_list(-719_528, 2_932_897) }
+
+// Counting some of a list's days is the same as going through the dates and asking about each.
+pub proof fn each_date_counts_once(days: [Day], picks: fn(Day) -> Bool, holds: fn(Int) -> Bool) {
+  require is_rising(days), every day: Day { holds(day) == (days.has(day) and picks(day)) }
+  claim days.count(picks) == all_days().count(holds)
+
+  count_in_range(days, picks, holds, -719_528, 2_932_897)
+}
+
+proof fn count_in_range(
+  days: [Day],
+  picks: fn(Day) -> Bool,
+  holds: fn(Int) -> Bool,
+  from: Int,
+  to: Int,
+) {
+  require from <= to, is_rising(days), every day in days { from <= day < to }
+  require every day in from..to {
+    holds(day) == any listed in days { listed == day and picks(listed) }
+  }
+
+  claim days.count(picks) == range_list(from, to).count(holds)
+  decreases to - from
+
+  if from < to {
+    earlier = if days.last() is some(last) and last == to - 1 {
+      days[..days.size - 1]
+    } else {
+      days
+    }
+
+    count_in_range(earlier, picks, holds, from, to - 1)
+  }
+}

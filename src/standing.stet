@@ -17,6 +17,20 @@ pub fn effective_day(departure: Departure) -> Day {
   max(stopped, first_notice(departure) else stopped)
 }
 
+// Attending for longer, or giving each notice later, never makes the effective date earlier.
+pub proof fn later_dates_are_effective_later(earlier: Departure, later: Departure) {
+  require if earlier.last_attendance is some(attended) {
+    later.last_attendance is some(again) and attended.day_number() <= again.day_number()
+  }
+
+  require earlier.notices.size == later.notices.size
+  require every at, notice in earlier.notices {
+    notice.day_number() <= later.notices[at].day_number()
+  }
+
+  claim effective_day(earlier) <= effective_day(later)
+}
+
 fn first_notice(departure: Departure) -> Day? {
   departure.notices.map(notice => notice.day_number()).min()
 }

@@ -2,7 +2,7 @@
 part guarantees
 
 import time { Date }
-import ./calendar { Calendar }
+import ./calendar { Calendar, all_days }
 import ./records { Course, Departure, Enrollment, Problem }
 import ./refunds { Drop, Schedule }
 import ./scales { Amount }
@@ -31,6 +31,13 @@ pub data CourseRefund {
 
 // Fails with a `records.Problem` if the records don't fit together.
 pub fn assess(enrollment: Enrollment, departure: Departure) -> Assessment {
+  claim if succeeds {
+    left = standing.effective_day(departure)
+    result.days_completed == all_days().count(day => is_completed(enrollment, left, day))
+      and result.days_scheduled
+        == result.days_completed + all_days().count(day => is_to_come(enrollment, left, day))
+  }
+
   claim if succeeds and standing.is_confirmed_in_time(enrollment, departure) {
     result.standing is not :withdrew(_)
   }
@@ -44,6 +51,7 @@ pub fn assess(enrollment: Enrollment, departure: Departure) -> Assessment {
   term = enrollment.calendar_of(enrollment.courses)
   if term.class_days.is_empty() { fail Problem.no_class_days }
 
+  proof counts_are_of_dates(enrollment, term, standing.effective_day(departure))
   progress = term.progress_on(standing.effective_day(departure))
   Assessment {
     standing: standing_of(enrollment, departure, term),
