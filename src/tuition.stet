@@ -1,6 +1,7 @@
 // The library's entry point. `assess` says whether a student withdrew, and what they get back.
 part guarantees
 
+import json { Json }
 import time { Date }
 import ./calendar { Calendar, all_days }
 import ./records { Course, Departure, Enrollment, Problem }
@@ -14,6 +15,9 @@ pub data Assessment { standing: Standing, days_completed: Int, days_scheduled: I
 
 // Only a withdrawal has refunds.
 pub type Standing = withdrew(Withdrawal) | between_modules(NextModule) | on_leave(Leave) | finished
+
+pub Assessment is Json
+pub Standing is Json { tag = :member("status") }
 
 pub data Withdrawal { effective_date: Date, total_refund: Amount, courses: List<CourseRefund> }
 pub data NextModule { course: Text, return_by: Date }

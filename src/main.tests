@@ -1,0 +1,84 @@
+// These tests run the real main on a simulated machine.
+import server/scenarios { CommandResult, run_command }
+
+const example: Str = embed "../examples/withdrawal.json"
+
+const confirmed = `"confirmations": [{"course": "Statistics II", "on": "2026-09-25"}], "notices"`
+
+fn with_tool(scene: fn()) {
+  scenarios.run(main, autostart: false, files: [("in", example)], scene)
+}
+
+test "a withdrawal is read from a file or from standard input" with scenarios {
+  with_tool(() => {
+    result = run_command("in")
+    expect result == run_command("", input: example)
+    expect result.exit_code == 0 and result.stderr == ""
+    expect result.stdout
+      == json.pretty(
+        [
+          `{"standing":{"status":"withdrew","effective_date":"2026-09-25","total_refund":1950.70,`,
+          `"courses":[{"course":"Writing","days_completed":19,"days_scheduled":87,`,
+          `"refund":900.00,"earned":900.00,"drops":[`,
+          `{"on":"2026-08-31","refund":1620.00},{"on":"2026-09-09","refund":900.00},`,
+          `{"on":"2026-09-28","refund":450.00},{"on":"2026-10-20","refund":0.00}]},`,
+          `{"course":"Statistics I","days_completed":19,"days_scheduled":40,`,
+          `"refund":300.20,"earned":450.30,"drops":[`,
+          `{"on":"2026-09-04","refund":300.20},{"on":"2026-09-27","refund":0.00}]},`,
+          `{"course":"Statistics II","days_completed":0,"days_scheduled":38,`,
+          `"refund":750.50,"earned":0.00,"drops":[`,
+          `{"on":"2026-10-29","refund":300.20},{"on":"2026-11-14","refund":0.00}]}]},`,
+          `"days_completed":19,"days_scheduled":87}`,
+        ].join("")
+      ) + "\n"
+  })
+}
+
+test "a student between modules has no refunds" with scenarios {
+  with_tool(() => {
+    expect run_command("", input: example.replace(`"notices"`, confirmed)).stdout
+      == json.pretty(
+        [
+          `{"standing":{"status":"between_modules","course":"Statistics II","return_by":"2026-10-26"},`,
+          `"days_completed":19,"days_scheduled":87}`,
+        ].join("")
+      ) + "\n"
+  })
+}
+
+// Expects the example to be refused, with this in the message, once `from` is changed to `to`.
+fn expect_refusal(from: Str, to: Str, message: Str) {
+  result = run_command("", input: example.replace(from, to))
+  expect result.exit_code == 1 and result.stdout == ""
+  expect result.stderr.contains(message)
+}
+
+test "a mistake in the records is refused, and named" with scenarios {
+  with_tool(() => {
+    expect_refusal("2026-10-16", "2026-01-16", `courses[1].dates": ends before it begins`)
+    expect_refusal("2026-09-30", "2026-09-31", `as_of": must be a date`)
+    expect_refusal("2026-09-25", "2062-09-25", "on 2062-09-25 is later than as_of")
+    expect_refusal("750.50", "750.505", "must have at most 2 digits after the point")
+    expect_refusal("1800", "-1", `tuition": can't be negative`)
+    expect_refusal("Writing", " ", `name": can't be blank`)
+    expect_refusal("Writing", "Statistics I", `two courses are named "Statistics I"`)
+    expect_refusal(`"refund_percent": 25`, `"refund_percent": 55`, "and refund no more")
+    expect_refusal(`"refund_percent": 100`, `"refund_percent": 101`, "must be from 0 to 100")
+    expect_refusal(`"leaves"`, `"leave"`, "leave isn't allowed here")
+    expect_refusal(`"module": {`, `"semester": {`, "appears twice")
+    expect_refusal(`"module": {`, `"short": {`, `there's no scale named "module"`)
+    expect_refusal(
+      `, "last_attendance": "2026-09-23", "notices": ["2026-09-25"]`,
+      "",
+      "needs a last attendance or a notice",
+    )
+  })
+}
+
+test "a missing file or a wrong option exits with 2" with scenarios {
+  with_tool(() => {
+    expect run_command("x")
+      == CommandResult { exit_code: 2, stderr: "tuition: \"x\": no such file or folder\n" }
+    expect run_command("--wrong").exit_code == 2
+  })
+}
