@@ -11,8 +11,8 @@ fn with_tool(scene: fn()) {
 
 test "a withdrawal is read from a file or from standard input" with scenarios {
   with_tool(() => {
-    result = run_command("in")
-    expect result == run_command("", input: example)
+    result = run_command("in --json")
+    expect result == run_command("--json", input: example)
     expect result.exit_code == 0 and result.stderr == ""
     expect result.stdout
       == json.pretty(
@@ -34,9 +34,30 @@ test "a withdrawal is read from a file or from standard input" with scenarios {
   })
 }
 
+test "without --json, the report is for a person" with scenarios {
+  expected = """
+    Withdrew, effective 2026-09-25
+    Days completed: 19 of 87 scheduled
+    Refund due: 1950.70
+
+    Course          Days  Earned  Refund  Refund drops to
+    Writing        19/87  900.00  900.00  1620.00 on 2026-08-31
+                                          900.00 on 2026-09-09
+                                          450.00 on 2026-09-28
+                                          0.00 on 2026-10-20
+    Statistics I   19/40  450.30  300.20  300.20 on 2026-09-04
+                                          0.00 on 2026-09-27
+    Statistics II   0/38    0.00  750.50  300.20 on 2026-10-29
+                                          0.00 on 2026-11-14
+    """
+  with_tool(() => {
+    expect run_command("in") == CommandResult { stdout: expected + "\n" }
+  })
+}
+
 test "a student between modules has no refunds" with scenarios {
   with_tool(() => {
-    expect run_command("", input: example.replace(`"notices"`, confirmed)).stdout
+    expect run_command("--json", input: example.replace(`"notices"`, confirmed)).stdout
       == json.pretty(
         [
           `{"standing":{"status":"between_modules","course":"Statistics II","return_by":"2026-10-26"},`,
