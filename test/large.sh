@@ -1,0 +1,30 @@
+#!/bin/sh
+# Runs the built program on the longest term that dates allow, and on one with very many courses.
+set -eu
+
+scales='"scales": {"s": {"steps": [{"through_percent": 50, "refund_percent": 50}]}}'
+
+expect_line() {
+  grep -qxF -- "$1" out || { echo "expected '$1', but got: $(head out)"; exit 1; }
+}
+
+# Ten thousand years have 3,652,425 days. The last of them is in a long break of 31.
+"$PROGRAM" > out <<END
+{"enrollment": {$scales,
+  "courses": [{"name": "All", "dates": {"first": "0000-01-01", "last": "9999-12-31"},
+    "tuition": 92233720368547758.07, "scale": "s"}],
+  "breaks": [{"first": "9999-12-01", "last": "9999-12-31"}]},
+ "departure": {"as_of": "9999-12-31", "last_attendance": "0000-01-01"}}
+END
+expect_line 'Days completed: 1 of 3652394 scheduled'
+expect_line 'Refund due: 46116860184273879.04'
+
+# 10,000 courses cover the same year.
+courses=$(seq 10000 | sed 's/.*/{"name": "&", "dates": {"first": "2026-01-01", "last": "2026-12-31"}, "tuition": 2, "scale": "s"}/' | paste -sd, -)
+"$PROGRAM" > out <<END
+{"enrollment": {$scales, "courses": [$courses]},
+ "departure": {"as_of": "2026-02-01", "notices": ["2026-01-31"]}}
+END
+expect_line 'Days completed: 31 of 365 scheduled'
+expect_line 'Refund due: 10000.00'
+test "$(grep -c ' 0.00 on 2026-07-02$' out)" = 10000
