@@ -47,7 +47,6 @@ fn days_of(runs: [Run]) -> List<Day> {
   earliest = runs.min_by(run => run.first) else return days
   latest = runs.max_by(run => run.last) else return days
   for day in earliest.first..latest.last + 1 {
-    invariant is_rising(days)
     invariant every other: Day { days.has(other) == (other < day and covers(runs, other)) }
 
     if runs.any(run => run.has(day)) { days.push(day) }

@@ -30,11 +30,6 @@ proof fn counts_are_of_dates(enrollment: Enrollment, term: Calendar, left: Day) 
   claim term.progress_on(left).remaining
     == all_days().count(day => is_to_come(enrollment, left, day))
 
-  prove every day: Day { term.class_days.has(day) == is_class_day(enrollment, day) }
-  prove every day: Day {
-    (term.counted_days.has(day) and day <= left) == is_completed(enrollment, left, day)
-  }
-
   calendar.each_date_counts_once(
     term.counted_days,
     day => day <= left,
@@ -43,7 +38,6 @@ proof fn counts_are_of_dates(enrollment: Enrollment, term: Calendar, left: Day) 
 
   completed = term.progress_on(left).completed
   if completed == 0 {
-    prove every day: Day { not is_completed(enrollment, left, day) }
     calendar.each_date_counts_once(
       term.class_days,
       _ => true,
@@ -52,9 +46,6 @@ proof fn counts_are_of_dates(enrollment: Enrollment, term: Calendar, left: Day) 
   } else {
     latest = term.counted_days[completed - 1]
     prove is_completed(enrollment, left, latest)
-    prove every day: Day {
-      if is_completed(enrollment, left, day) { day <= latest }
-    }
 
     calendar.each_date_counts_once(
       term.class_days,

@@ -30,6 +30,7 @@ pub fn Schedule.drops(self) -> List<Drop> {
   prove every day: Day {
     if @drops_on(day) { @calendar.counted_days.has(day) }
   } by {
+    // This is why it's enough to look at the counted days.
     only_counted_days_drop(self, day)
   }
 
@@ -41,7 +42,10 @@ pub proof fn refund_never_rises(schedule: Schedule, earlier: Int, later: Int) {
   require earlier <= later
   claim schedule.refund_on(later) <= schedule.refund_on(earlier)
 
+  // A later date has made at least as much progress,
   progress_never_goes_back(schedule.calendar, earlier, later)
+
+  // and no scale pays more for more progress.
   scales.going_further_never_refunds_more(
     schedule.scale,
     schedule.tuition,
@@ -56,6 +60,7 @@ pub proof fn only_counted_days_drop(schedule: Schedule, day: Day) {
     or schedule.refund_on(day) == schedule.refund_on(day - 1)
 
   if not schedule.calendar.counted_days.has(day) {
+    // The refund depends on the date only through the progress.
     only_counted_days_make_progress(schedule.calendar, day - 1, day)
   }
 }

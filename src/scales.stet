@@ -75,9 +75,8 @@ pub proof fn going_further_never_refunds_more(
   require less.is_no_further_than(more)
   claim scale.refund_at(tuition, more) <= scale.refund_at(tuition, less)
 
+  // Any step that includes the student who went further includes the other too.
   prove every step in scale.steps {
     if step.includes(more) { step.includes(less) }
   }
-
-  prove scale.percent_at(more) <= scale.percent_at(less)
 }

@@ -48,7 +48,6 @@ pub fn merge(runs: [Run]) -> List<Run> {
   in_order = runs.sorted_by(run => run.first)
   var merged = List<Run>()
   for at, run in in_order {
-    invariant are_apart(merged)
     invariant every day: Int { covers(merged, day) == covers(in_order[..at], day) }
     invariant every done in merged, next in in_order[at..] { done.first <= next.first }
 
