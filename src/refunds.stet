@@ -11,18 +11,19 @@ pub data Schedule { tuition: Amount, scale: Scale, calendar: Calendar }
 pub data Drop { on: Date, refund: Amount }
 
 pub fn Schedule.refund_on(self, day: Int) -> Amount {
+  claim result == scales.share_of(@tuition, @scale.percent_at(@calendar.progress_on(day)))
   claim 0 <= result <= @tuition
 
   @scale.refund_at(@tuition, @calendar.progress_on(day))
 }
 
-pub fn Schedule.drops_on(self, day: Day) -> Bool { @refund_on(day) < @refund_on(day - 1) }
+fn Schedule.drops_on(self, day: Day) -> Bool { @refund_on(day) < @refund_on(day - 1) }
 
 // Lists every drop in order, whether it's before or after the student left.
 pub fn Schedule.drops(self) -> List<Drop> {
   claim is_rising(result.map(drop => drop.on.day_number()))
   claim every day: Day {
-    @drops_on(day) == any drop in result { drop.on.day_number() == day }
+    (@refund_on(day) < @refund_on(day - 1)) == any drop in result { drop.on.day_number() == day }
   }
 
   claim every drop in result { drop.refund == @refund_on(drop.on.day_number()) }

@@ -14,7 +14,11 @@ pub data Span { first: Date, last: Date }
 // The same as a Span, in day numbers.
 pub data Run { first: Day, last: Day } where first <= last
 
-pub fn Span.run(self) -> Run { Run { first: @first.day_number(), last: @last.day_number() } }
+pub fn Span.run(self) -> Run {
+  claim result.first == @first.day_number() and result.last == @last.day_number()
+
+  Run { first: @first.day_number(), last: @last.day_number() }
+}
 
 pub fn Run.has(self, day: Day) -> Bool { @first <= day <= @last }
 

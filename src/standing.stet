@@ -37,6 +37,13 @@ fn first_notice(departure: Departure) -> Day? {
 
 // The last attendance, or the first notice of a student who never attended.
 pub fn stopped_day(departure: Departure) -> Day {
+  claim if departure.last_attendance is some(attended) {
+    result == attended.day_number()
+  } else {
+    departure.notices.any(notice => notice.day_number() == result)
+      and departure.notices.all(notice => result <= notice.day_number())
+  }
+
   departure.last_attendance?.day_number() else first_notice(departure) else never
 }
 
