@@ -45,8 +45,8 @@ The input is one student's `enrollment` and `departure`, as in
 - **Days.** Each calendar day that any course covers counts once, weekends included. Breaks that
   overlap or touch are one break, and a long one is in neither count. Leave is never completed, and
   it comes out of the scheduled days once a later day has been completed.
-- **The effective date** is the first notice or the last attendance, whichever is later. That day
-  counts as completed.
+- **The effective date** is the first notice or the last attendance, whichever is later. The days
+  completed run through the end of it.
 - **A student hasn't withdrawn** if they attended to the last class day (`finished`), are confirmed
   for a later module within the allowed gap (`between_modules`), or are on leave (`on_leave`). If
   they aren't back by the date given, a later assessment finds that they withdrew.
