@@ -3,7 +3,7 @@ import random
 import time { Date }
 import ./records { Confirmation, Course, Departure, Enrollment, Problem }
 import ./refunds { Drop }
-import ./scales { Money, Scale, Step }
+import ./scales { Hundredths, Money, Scale, Step }
 import ./spans { Span }
 import ./tuition { Assessment, CourseRefund, Leave, NextModule, Standing, Withdrawal }
 
@@ -15,17 +15,21 @@ fn date_of(day: Int) -> Date {
 }
 
 data Stretch { first: Int, last: Int }
-data Class { name: Text, days: Stretch, cents: Int, is_by_course: Bool, confirmed_on: Int? }
+data Class { name: Text, days: Stretch, cents: Int, policy: Int }
+
+// Each step says how far through it goes and what it refunds, in hundredths of a percent.
+data Policy { is_by_course: Bool, steps: List<(Int, Int)> }
 
 data Case {
   classes: List<Class>,
   breaks: List<Stretch>,
   leaves: List<Stretch>,
-  steps: List<(Int, Int)>,  // whole percentages: how far through, and the refund
+  policies: List<Policy>,
   long_break: Int,
   gap: Int,
   attended: Int?,
   notices: List<Int>,
+  confirmations: List<(Text, Int)>,
   today: Int,
 }
 
@@ -66,13 +70,17 @@ fn Case.counts(self, classes: [Class], left: Int) -> (Int, Int) {
 }
 
 fn Case.class_counts(self, class: Class, left: Int) -> (Int, Int) {
-  if class.is_by_course { @counts([class], left) } else { @counts(@classes, left) }
+  if @policies[class.policy].is_by_course {
+    @counts([class], left)
+  } else {
+    @counts(@classes, left)
+  }
 }
 
 fn Case.cents_back(self, class: Class, left: Int) -> Int {
   (completed, scheduled) = @class_counts(class, left)
-  for (through, refund) in @steps {
-    if completed * 100 <= through * scheduled { return (class.cents * refund + 50) / 100 }
+  for (through, refund) in @policies[class.policy].steps {
+    if completed * 10_000 <= through * scheduled { return (class.cents * refund + 5_000) / 10_000 }
   }
 
   0
@@ -103,6 +111,10 @@ fn Case.first_day_back(self, from: Int) -> Int? {
   none
 }
 
+fn Case.days_confirmed(self, class: Class) -> List<Int> {
+  @confirmations.filter(((name, _)) => name == class.name).map(((_, day)) => day)
+}
+
 fn Case.standing(self, stopped: Int, left: Int) -> Standing {
   var has_more_classes = false
   for day in stopped + 1..horizon {
@@ -112,7 +124,7 @@ fn Case.standing(self, stopped: Int, left: Int) -> Standing {
   if @attended is not none and not has_more_classes { return :finished }
 
   for class in @classes.sorted_by(class => class.days.first) {
-    confirmed = class.confirmed_on else continue
+    confirmed = @days_confirmed(class).max() else continue
     first = class.days.first
     is_near = first - stopped <= @gap
       or @classes.any(begun => begun.days.first <= stopped and first - begun.days.last <= @gap)
@@ -146,23 +158,27 @@ fn Case.expected(self) -> Assessment? {
 
 fn Stretch.span(self) -> Span { Span { first: date_of(@first), last: date_of(@last) } }
 
-fn Case.actual(self) -> Assessment? {
-  steps = @steps.map(((through, refund)) => Step {
-    through_percent: scales.Hundredths(through),
-    refund_percent: scales.Hundredths(refund),
-  })
+fn Policy.scale(self) -> Scale {
+  Scale {
+    steps: @steps.map(((through, refund)) => Step {
+      through_percent: Hundredths.units(through),
+      refund_percent: Hundredths.units(refund),
+    }),
+    measured_over: if @is_by_course { :course } else { :term },
+  }
+}
 
+fn Case.actual(self) -> Assessment? {
   enrollment = Enrollment {
     courses: @classes.map(class => Course {
       name: class.name,
       dates: class.days.span(),
       tuition: Money.units(class.cents),
-      scale: if class.is_by_course { "own" } else { "term" },
+      scale: "scale {class.policy}",
     }),
-    scales: Map.of_pairs([
-      ("term", Scale { steps }),
-      ("own", Scale { steps, measured_over: :course }),
-    ]),
+    scales: Map.of_pairs(
+      List.filled_by(@policies.size, at => ("scale {at}", @policies[at].scale()))
+    ),
     breaks: @breaks.map(rest => rest.span()),
     leaves: @leaves.map(leave => leave.span()),
     long_break_days: @long_break,
@@ -173,9 +189,7 @@ fn Case.actual(self) -> Assessment? {
     as_of: date_of(@today),
     last_attendance: @attended.map(day => date_of(day)),
     notices: @notices.map(day => date_of(day)),
-    confirmations: @classes.filter_map(class => {
-      class.confirmed_on.map(day => Confirmation { course: class.name, on: date_of(day) })
-    }),
+    confirmations: @confirmations.map(((course, day)) => Confirmation { course, on: date_of(day) }),
   }
 
   tuition.assess(enrollment, departure) catch :no_class_days { none }
@@ -186,36 +200,64 @@ fn random_stretch(edit rng: random.Rng, longest: Int) -> Stretch {
   Stretch { first, last: first + rng.below(longest) }
 }
 
+// A rounding slip only shows at a step's very edge. So half of the steps end within a hundredth of
+// a percent of how far the class is on some day.
+fn Case.random_step_end(self, edit rng: random.Rng, class: Class) -> Int {
+  (completed, scheduled) = @class_counts(class, rng.below(horizon))
+  if scheduled == 0 or rng.below(2) == 0 { return rng.below(10_001) }
+  (completed * 10_000 / scheduled + rng.below(3) - 1).clamp(0, 10_000)
+}
+
+// The quarters give level steps, refunds of all or nothing, and amounts that end in half a cent.
+fn random_refund(edit rng: random.Rng) -> Int {
+  if rng.below(2) == 0 { 2_500 * rng.below(5) } else { rng.below(10_001) }
+}
+
+fn Case.random_steps(self, edit rng: random.Rng, policy: Int) -> List<(Int, Int)> {
+  class = @classes.first_where(class => class.policy == policy) else @classes[0]
+  var ends = List.filled_by(rng.below(7), _ => @random_step_end(edit rng, class)).sorted()
+  ends.dedup()
+  refunds = List.filled_by(ends.size, _ => random_refund(edit rng)).sorted().reversed()
+  List.filled_by(ends.size, at => (ends[at], refunds[at]))
+}
+
 fn random_case(edit rng: random.Rng) -> Case {
   stopped = rng.below(45)
   today = stopped + rng.below(15)
   attended: Int? = if rng.below(8) == 0 { none } else { stopped }
   notice_count = if attended is none { 1 + rng.below(2) } else { rng.below(2) * rng.below(3) }
+  class_count = 1 + rng.below(4)
+  policy_count = 1 + rng.below(3)
 
-  var steps = List<(Int, Int)>(), through = rng.below(20), refund = 100 - rng.below(10)
-  while through <= 100 and refund >= 0 {
-    steps.push((through, refund))
-    through += 1 + rng.below(40)
-    refund -= rng.below(40)
-  }
-
-  Case {
-    classes: List.filled_by(1 + rng.below(4), at => Class {
+  var case = Case {
+    classes: List.filled_by(class_count, at => Class {
       name: "course {at}",
       days: random_stretch(edit rng, 20),
-      cents: rng.below(100_000),
-      is_by_course: rng.below(2) == 0,
-      confirmed_on: if rng.below(2) == 0 { rng.below(today + 1) } else { none },
+      cents: if rng.below(8) == 0 { rng.below(4) } else { rng.below(1_000_000) },
+      policy: rng.below(policy_count),
     }),
     breaks: List.filled_by(rng.below(5), _ => random_stretch(edit rng, 6)),
     leaves: List.filled_by(rng.below(3), _ => random_stretch(edit rng, 15)),
-    steps,
+    policies: List.filled_by(policy_count, _ => Policy {
+      is_by_course: rng.below(2) == 0,
+      steps: [],
+    }),
     long_break: 1 + rng.below(7),
     gap: rng.below(15),
     attended,
     notices: List.filled_by(notice_count, _ => rng.below(today + 1)),
+    confirmations: List.filled_by(rng.below(2 * class_count + 1), _ => {
+      ("course {rng.below(class_count)}", rng.below(today + 1))
+    }),
     today,
   }
+
+  for at in 0..policy_count {
+    steps = case.random_steps(edit rng, at)
+    case.policies[at].steps = steps
+  }
+
+  case
 }
 
 test "the whole assessment matches the model's" (seed: u64) {
@@ -240,4 +282,44 @@ test "the cases reach every standing, and each matches the model's" {
   }
 
   expect seen.size == 5 and seen.count((_, count) => count >= 40) >= 4
+}
+
+// Names the rare things in a case that a slip would need in order to show.
+fn Case.rarities(self) -> List<Text> {
+  var found = List<Text>()
+  match @expected()?.standing {
+    some(:withdrew(_)) => for class in @classes {
+      steps = @policies[class.policy].steps
+      if @classes.any(other => @policies[other.policy].steps != steps) { found.push("two scales") }
+      if steps.any(((_, refund)) => class.cents * refund % 10_000 == 5_000) {
+        found.push("half a cent")
+      }
+
+      for day in 0..horizon {
+        (completed, scheduled) = @class_counts(class, day)
+        for (through, _) in steps {
+          past = completed * 10_000 - through * scheduled
+          if past == 0 and completed > 0 { found.push("exactly at a step's end") }
+          if 0 < past < scheduled { found.push("less than a hundredth past a step") }
+        }
+      }
+    }
+    some(:between_modules(next)) => for (name, confirmed) in @confirmations {
+      if name == next.course and @notices.any(day => day > confirmed) {
+        found.push("confirmed again after a notice")
+      }
+    }
+    else => {}
+  }
+
+  found
+}
+
+test "the cases reach the edges of steps and cents, and confirmations that were given again" {
+  var rng = random.new(1), seen = Map<Text, Int>()
+  for _ in 0..1000 {
+    for rarity in Set.of(random_case(edit rng).rarities()) { seen.increment(rarity) }
+  }
+
+  expect seen.size == 5 and seen.all((_, count) => count >= 5)
 }
