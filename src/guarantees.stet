@@ -1,58 +1,76 @@
-// The terms that `assess` makes its claims in, and the proof that leaving later never pays.
+// The proofs that `assess` keeps to src/rules.stet, and that leaving later never pays.
 part of tuition
 
-// Some course covers the day, and it isn't in a long break.
-spec fn is_class_day(enrollment: Enrollment, day: Int) -> Bool {
-  spans.covers(enrollment.courses.map(course => course.dates.run()), day)
-    and not spans.in_long_run(
-      enrollment.breaks.map(span => span.run()),
-      enrollment.long_break_days,
-      day,
-    )
-}
-
-spec fn is_completed(enrollment: Enrollment, left: Int, day: Int) -> Bool {
-  day <= left
-    and is_class_day(enrollment, day)
-    and not spans.covers(enrollment.leaves.map(span => span.run()), day)
-}
-
-// A class day that's after every completed day.
-spec fn is_to_come(enrollment: Enrollment, left: Int, day: Int) -> Bool {
-  is_class_day(enrollment, day)
-    and every other in day..=left { not is_completed(enrollment, left, other) }
-}
-
-proof fn counts_are_of_dates(enrollment: Enrollment, term: Calendar, left: Day) {
-  require term == enrollment.calendar_of(enrollment.courses)
-  claim term.progress_on(left).completed
-    == all_days().count(day => is_completed(enrollment, left, day))
-  claim term.progress_on(left).remaining
-    == all_days().count(day => is_to_come(enrollment, left, day))
+proof fn counts_are_of_dates(
+  enrollment: Enrollment,
+  courses: [Course],
+  period: Calendar,
+  left: Int,
+) {
+  require period == enrollment.calendar_of(courses)
+  claim period.progress_on(left).completed == rules.days_completed(enrollment, courses, left)
+  claim period.progress_on(left).scheduled() == rules.days_scheduled(enrollment, courses, left)
 
   calendar.each_date_counts_once(
-    term.counted_days,
+    period.counted_days,
     day => day <= left,
-    day => is_completed(enrollment, left, day),
+    day => rules.is_completed(enrollment, courses, left, day),
   )
 
-  completed = term.progress_on(left).completed
+  completed = period.progress_on(left).completed
   if completed == 0 {
     calendar.each_date_counts_once(
-      term.class_days,
+      period.class_days,
       _ => true,
-      day => is_to_come(enrollment, left, day),
+      day => rules.is_to_come(enrollment, courses, left, day),
     )
   } else {
-    latest = term.counted_days[completed - 1]
-    prove is_completed(enrollment, left, latest)
+    latest = period.counted_days[completed - 1]
+    prove rules.is_completed(enrollment, courses, left, latest)
 
     calendar.each_date_counts_once(
-      term.class_days,
+      period.class_days,
       day => day > latest,
-      day => is_to_come(enrollment, left, day),
+      day => rules.is_to_come(enrollment, courses, left, day),
     )
   }
+}
+
+// The schedule has the course's own tuition and scale, and the days that the scale is measured
+// over.
+spec fn is_schedule_of(schedule: Schedule, course: Course, enrollment: Enrollment) -> Bool {
+  schedule.tuition == course.tuition
+    and enrollment.scales.get(course.scale) == schedule.scale
+    and schedule.calendar == enrollment.calendar_of(rules.period_of(enrollment, course))
+}
+
+proof fn schedule_follows_the_rules(
+  schedule: Schedule,
+  course: Course,
+  enrollment: Enrollment,
+  left: Int,
+) {
+  require is_schedule_of(schedule, course, enrollment)
+  claim schedule.refund_on(left).units == rules.cents_refunded(enrollment, course, left)
+
+  counts_are_of_dates(enrollment, rules.period_of(enrollment, course), schedule.calendar, left)
+  progress = schedule.calendar.progress_on(left)
+  prove schedule.scale.percent_at(progress).units
+    == rules.share_refunded(schedule.scale, progress.completed, progress.scheduled())
+}
+
+// The course is listed with its own counts, and the refund that its own scale gives.
+spec fn is_refund_of(
+  listed: CourseRefund,
+  course: Course,
+  enrollment: Enrollment,
+  left: Int,
+) -> Bool {
+  period = rules.period_of(enrollment, course)
+  listed.course == course.name
+    and listed.days_completed == rules.days_completed(enrollment, period, left)
+    and listed.days_scheduled == rules.days_scheduled(enrollment, period, left)
+    and listed.refund.units == rules.cents_refunded(enrollment, course, left)
 }
 
 // Each course is listed in order, with the refund that its schedule gives on the effective date.

@@ -3,9 +3,10 @@ part guarantees
 
 import json { Json }
 import time { Date }
-import ./calendar { Calendar, all_days }
+import ./calendar { Calendar }
 import ./records { Course, Departure, Enrollment, Problem }
 import ./refunds { Drop, Schedule }
+import ./rules
 import ./scales { Amount }
 import ./spans { Day }
 import ./standing
@@ -37,9 +38,8 @@ pub data CourseRefund {
 pub fn assess(enrollment: Enrollment, departure: Departure) -> Assessment {
   claim if succeeds {
     left = standing.effective_day(departure)
-    result.days_completed == all_days().count(day => is_completed(enrollment, left, day))
-      and result.days_scheduled
-        == result.days_completed + all_days().count(day => is_to_come(enrollment, left, day))
+    result.days_completed == rules.days_completed(enrollment, enrollment.courses, left)
+      and result.days_scheduled == rules.days_scheduled(enrollment, enrollment.courses, left)
   }
 
   claim if succeeds and standing.is_confirmed_in_time(enrollment, departure) {
@@ -51,11 +51,17 @@ pub fn assess(enrollment: Enrollment, departure: Departure) -> Assessment {
       and follows_the_scales(withdrawal, enrollment)
   }
 
+  claim if succeeds and result.standing is :withdrew(withdrawal) {
+    every at, course in enrollment.courses {
+      is_refund_of(withdrawal.courses[at], course, enrollment, standing.effective_day(departure))
+    }
+  }
+
   records.check(enrollment, departure)
   term = enrollment.calendar_of(enrollment.courses)
   if term.class_days.is_empty() { fail Problem.no_class_days }
 
-  proof counts_are_of_dates(enrollment, term, standing.effective_day(departure))
+  proof counts_are_of_dates(enrollment, enrollment.courses, term, standing.effective_day(departure))
   progress = term.progress_on(standing.effective_day(departure))
   Assessment {
     standing: standing_of(enrollment, departure, term),
@@ -65,6 +71,8 @@ pub fn assess(enrollment: Enrollment, departure: Departure) -> Assessment {
 }
 
 fn standing_of(enrollment: Enrollment, departure: Departure, term: Calendar) -> Standing {
+  proved require term == enrollment.calendar_of(enrollment.courses)
+
   if standing.has_finished(departure, term) { return :finished }
 
   if standing.next_module(enrollment, departure, term) is some(course) {
@@ -80,11 +88,20 @@ fn standing_of(enrollment: Enrollment, departure: Departure, term: Calendar) -> 
 }
 
 fn withdrawal_on(day: Day, enrollment: Enrollment, term: Calendar) -> Withdrawal {
+  proved require term == enrollment.calendar_of(enrollment.courses)
   claim result.effective_date.day_number() == day
   claim result.total_refund == result.courses.sum(course => course.refund)
   claim result.courses.size == enrollment.courses.size
   claim every at, course in enrollment.courses {
     result.courses[at] == refund_of(course.name, schedule_of(course, enrollment, term), day)
+  }
+
+  claim every at, course in enrollment.courses {
+    is_refund_of(result.courses[at], course, enrollment, day)
+  } by {
+    schedule = schedule_of(course, enrollment, term)
+    counts_are_of_dates(enrollment, rules.period_of(enrollment, course), schedule.calendar, day)
+    schedule_follows_the_rules(schedule, course, enrollment, day)
   }
 
   courses = enrollment.courses.map(course => {
@@ -99,6 +116,10 @@ fn withdrawal_on(day: Day, enrollment: Enrollment, term: Calendar) -> Withdrawal
 }
 
 fn schedule_of(course: Course, enrollment: Enrollment, term: Calendar) -> Schedule {
+  claim if term == enrollment.calendar_of(enrollment.courses) {
+    is_schedule_of(result, course, enrollment)
+  }
+
   scale = enrollment.scales.get(course.scale) else panic("the records were checked")
   period = match scale.measured_over {
     :term => term
