@@ -73,21 +73,45 @@ spec fn is_refund_of(
     and listed.refund.units == rules.cents_refunded(enrollment, course, left)
 }
 
-// Each course is listed in order, with the refund that its schedule gives on the effective date.
-spec fn follows_the_scales(withdrawal: Withdrawal, enrollment: Enrollment) -> Bool {
-  term = enrollment.calendar_of(enrollment.courses)
-  day = withdrawal.effective_date.day_number()
-  withdrawal.total_refund == withdrawal.courses.sum(course => course.refund)
-    and withdrawal.courses.size == enrollment.courses.size
-    and every at, course in enrollment.courses {
-      listed = withdrawal.courses[at]
-      schedule = schedule_of(course, enrollment, term)
-      listed.course == course.name
-        and listed.refund == schedule.refund_on(day)
-        and listed.drops == schedule.drops()
-        and 0 <= listed.refund <= course.tuition
-        and listed.refund.units + listed.earned.units == course.tuition.units
+// The drops are in order, and are exactly the days on which the course's refund falls.
+spec fn are_drops_of(drops: [Drop], course: Course, enrollment: Enrollment) -> Bool {
+  calendar.is_rising(drops.map(drop => drop.on.day_number()))
+    and (every day: Day {
+      rules.drops_on(enrollment, course, day) == any drop in drops { drop.on.day_number() == day }
+    })
+    and every drop in drops {
+      drop.refund.units == rules.cents_refunded(enrollment, course, drop.on.day_number())
     }
+}
+
+// It takes a day of the scale's own period to lose any of a refund. A long break or a leave can't.
+spec fn are_on_counted_days(drops: [Drop], course: Course, enrollment: Enrollment) -> Bool {
+  every drop in drops {
+    rules.is_counted(enrollment, rules.period_of(enrollment, course), drop.on.day_number())
+  }
+}
+
+proof fn drops_follow_the_rules(
+  schedule: Schedule,
+  course: Course,
+  enrollment: Enrollment,
+  drops: [Drop],
+) {
+  require is_schedule_of(schedule, course, enrollment), drops == schedule.drops()
+  claim are_drops_of(drops, course, enrollment)
+  claim are_on_counted_days(drops, course, enrollment)
+
+  prove every day: Day {
+    schedule.refund_on(day).units == rules.cents_refunded(enrollment, course, day)
+      and schedule.refund_on(day - 1).units == rules.cents_refunded(enrollment, course, day - 1)
+  } by {
+    schedule_follows_the_rules(schedule, course, enrollment, day)
+    schedule_follows_the_rules(schedule, course, enrollment, day - 1)
+  }
+
+  prove every drop in drops { schedule.calendar.counted_days.has(drop.on.day_number()) } by {
+    refunds.only_counted_days_drop(schedule, drop.on.day_number())
+  }
 }
 
 // Nothing calls this. It's here for its claim, which covers any two withdrawals from one
@@ -107,11 +131,12 @@ pub fn leaving_later_never_refunds_more(
   prove every at, course in enrollment.courses {
     second.courses[at].refund <= first.courses[at].refund
   } by {
-    refunds.refund_never_rises(
-      schedule_of(course, enrollment, term),
-      first.effective_date.day_number(),
-      second.effective_date.day_number(),
-    )
+    schedule = schedule_of(course, enrollment, term)
+    first_day = first.effective_date.day_number()
+    second_day = second.effective_date.day_number()
+    schedule_follows_the_rules(schedule, course, enrollment, first_day)
+    schedule_follows_the_rules(schedule, course, enrollment, second_day)
+    refunds.refund_never_rises(schedule, first_day, second_day)
   }
 
   every at in 0..enrollment.courses.size { second.courses[at].refund <= first.courses[at].refund }

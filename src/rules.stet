@@ -73,3 +73,7 @@ pub spec fn cents_refunded(enrollment: Enrollment, course: Course, left: Int) ->
   )
   (course.tuition.units * share + 5_000) / 10_000
 }
+
+pub spec fn drops_on(enrollment: Enrollment, course: Course, day: Int) -> Bool {
+  cents_refunded(enrollment, course, day) < cents_refunded(enrollment, course, day - 1)
+}

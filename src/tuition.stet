@@ -46,15 +46,26 @@ pub fn assess(enrollment: Enrollment, departure: Departure) -> Assessment {
     result.standing is not :withdrew(_)
   }
 
+  // Each course is listed in order, with the refund and the drops that the rules give it.
   claim if succeeds and result.standing is :withdrew(withdrawal) {
-    withdrawal.effective_date.day_number() == standing.effective_day(departure)
-      and follows_the_scales(withdrawal, enrollment)
+    left = standing.effective_day(departure)
+    withdrawal.effective_date.day_number() == left
+      and withdrawal.courses.size == enrollment.courses.size
+      and every at, course in enrollment.courses {
+        is_refund_of(withdrawal.courses[at], course, enrollment, left)
+          and are_drops_of(withdrawal.courses[at].drops, course, enrollment)
+      }
   }
 
+  // No money is made or lost, and no refund drops on a day of leave or of a long break.
   claim if succeeds and result.standing is :withdrew(withdrawal) {
-    every at, course in enrollment.courses {
-      is_refund_of(withdrawal.courses[at], course, enrollment, standing.effective_day(departure))
-    }
+    withdrawal.total_refund == withdrawal.courses.sum(course => course.refund)
+      and every at, course in enrollment.courses {
+        listed = withdrawal.courses[at]
+        0 <= listed.refund <= course.tuition
+          and listed.refund.units + listed.earned.units == course.tuition.units
+          and are_on_counted_days(listed.drops, course, enrollment)
+      }
   }
 
   records.check(enrollment, departure)
@@ -102,6 +113,14 @@ fn withdrawal_on(day: Day, enrollment: Enrollment, term: Calendar) -> Withdrawal
     schedule = schedule_of(course, enrollment, term)
     counts_are_of_dates(enrollment, rules.period_of(enrollment, course), schedule.calendar, day)
     schedule_follows_the_rules(schedule, course, enrollment, day)
+  }
+
+  claim every at, course in enrollment.courses {
+    are_drops_of(result.courses[at].drops, course, enrollment)
+      and are_on_counted_days(result.courses[at].drops, course, enrollment)
+  } by {
+    schedule = schedule_of(course, enrollment, term)
+    drops_follow_the_rules(schedule, course, enrollment, result.courses[at].drops)
   }
 
   courses = enrollment.courses.map(course => {
