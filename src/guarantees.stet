@@ -114,6 +114,34 @@ proof fn drops_follow_the_rules(
   }
 }
 
+// Each standing rules out those before it, and a student who has none of the others has withdrawn.
+spec fn is_standing_of(found: Standing, enrollment: Enrollment, departure: Departure) -> Bool {
+  is_finished = rules.has_finished(enrollment, departure)
+  is_between = rules.is_between_modules(enrollment, departure)
+  match found {
+    :finished => is_finished
+    :between_modules(next) => not is_finished and is_next_module(next, enrollment, departure)
+    :on_leave(away) => not is_finished and not is_between and any leave in enrollment.leaves {
+      rules.is_away(enrollment, departure, leave, away.return_by.day_number())
+    }
+    :withdrew(_) =>
+      not is_finished and not is_between and not rules.is_on_leave(enrollment, departure)
+  }
+}
+
+// It names the earliest course that the student is awaited at, and the day when they're due there.
+spec fn is_next_module(next: NextModule, enrollment: Enrollment, departure: Departure) -> Bool {
+  any course in enrollment.courses {
+    course.name == next.course
+      and rules.is_awaited(enrollment, departure, course, next.return_by.day_number())
+      and every other in enrollment.courses, due: Day {
+        if rules.is_awaited(enrollment, departure, other, due) {
+          course.dates.first.day_number() <= other.dates.first.day_number()
+        }
+      }
+  }
+}
+
 // Nothing calls this. It's here for its claim, which covers any two withdrawals from one
 // enrollment.
 pub fn leaving_later_never_refunds_more(

@@ -1,11 +1,12 @@
 // The rules, stated date by date on the bursar's own records, for `assess` to make its claims in.
 //
-// A slip in code that a rule called would be in the rule too. So these call only std, and
-// `Span.run`, whose own claim says exactly what it returns.
+// A slip in code that a rule called would be in the rule too. So these call only std,
+// `Span.run` and `stopped_day`, whose own claims say exactly what they return.
 import ./calendar { all_days }
-import ./records { Course, Enrollment }
+import ./records { Course, Departure, Enrollment }
 import ./scales { Scale }
-import ./spans
+import ./spans { Day, Span }
+import ./standing { stopped_day }
 
 pub spec fn is_in_long_break(enrollment: Enrollment, day: Int) -> Bool {
   spans.in_long_run(enrollment.breaks.map(span => span.run()), enrollment.long_break_days, day)
@@ -76,4 +77,81 @@ pub spec fn cents_refunded(enrollment: Enrollment, course: Course, left: Int) ->
 
 pub spec fn drops_on(enrollment: Enrollment, course: Course, day: Int) -> Bool {
   cents_refunded(enrollment, course, day) < cents_refunded(enrollment, course, day - 1)
+}
+
+// The student attended on or after the term's last class day.
+pub spec fn has_finished(enrollment: Enrollment, departure: Departure) -> Bool {
+  departure.last_attendance is some(attended) and every day: Day {
+    if is_class_day(enrollment, enrollment.courses, day) { day <= attended.day_number() }
+  }
+}
+
+// `due` is the term's first counted day from `from` on, or `otherwise` if there isn't one.
+pub spec fn is_first_day_back(enrollment: Enrollment, from: Int, otherwise: Int, due: Int) -> Bool {
+  if any day: Day {
+    day >= from and is_counted(enrollment, enrollment.courses, day)
+  } {
+    due >= from
+      and is_counted(enrollment, enrollment.courses, due)
+      and every day in from..due { not is_counted(enrollment, enrollment.courses, day) }
+  } else {
+    due == otherwise
+  }
+}
+
+// The student has confirmed the course, and has given no notice since. It begins after they
+// stopped, and within the allowed gap of that day or of the end of a course that they had begun.
+pub spec fn is_confirmed_within_gap(
+  enrollment: Enrollment,
+  departure: Departure,
+  course: Course,
+) -> Bool {
+  stopped = stopped_day(departure)
+  first = course.dates.first.day_number()
+  stopped < first
+    and (any confirmation in departure.confirmations {
+      confirmation.course == course.name and every notice in departure.notices {
+        notice.day_number() <= confirmation.on.day_number()
+      }
+    })
+    and (first - stopped <= enrollment.allowed_gap_days or any begun in enrollment.courses {
+      begun.dates.first.day_number() <= stopped
+        and first - begun.dates.last.day_number() <= enrollment.allowed_gap_days
+    })
+}
+
+// The student is due back for the course on the day `due`, which hasn't passed.
+pub spec fn is_awaited(
+  enrollment: Enrollment,
+  departure: Departure,
+  course: Course,
+  due: Int,
+) -> Bool {
+  first = course.dates.first.day_number()
+  is_confirmed_within_gap(enrollment, departure, course)
+    and is_first_day_back(enrollment, first, first, due)
+    and departure.as_of.day_number() <= due
+}
+
+pub spec fn is_between_modules(enrollment: Enrollment, departure: Departure) -> Bool {
+  any course in enrollment.courses, due: Day { is_awaited(enrollment, departure, course, due) }
+}
+
+// Of the leaves that have begun, this one ends last. The student stopped before its end and has
+// given no notice, and is due back from it on the day `due`, which hasn't passed.
+pub spec fn is_away(enrollment: Enrollment, departure: Departure, leave: Span, due: Int) -> Bool {
+  today = departure.as_of.day_number()
+  last = leave.last.day_number()
+  departure.notices.is_empty()
+    and leave.first.day_number() <= today
+    and (every other in enrollment.leaves {
+      if other.first.day_number() <= today { other.last.day_number() <= last }
+    })
+    and stopped_day(departure) < last
+    and is_first_day_back(enrollment, last + 1, last, due)
+    and today <= due
+}
+
+pub spec fn is_on_leave(enrollment: Enrollment, departure: Departure) -> Bool {
+  any leave in enrollment.leaves, due: Day { is_away(enrollment, departure, leave, due) }
 }

@@ -1,6 +1,7 @@
 // The effective date, and each reason why a student who stopped attending hasn't withdrawn.
 import ./calendar { Calendar }
 import ./records { Course, Departure, Enrollment }
+import ./rules
 import ./spans { Day }
 
 // The first notice or the last attendance, whichever is later.
@@ -73,7 +74,26 @@ pub spec fn is_confirmed_in_time(enrollment: Enrollment, departure: Departure) -
 
 // The earliest confirmed module that the student can still come back for.
 pub fn next_module(enrollment: Enrollment, departure: Departure, term: Calendar) -> Course? {
+  proved require term == enrollment.calendar_of(enrollment.courses)
   claim if is_confirmed_in_time(enrollment, departure) { result is not none }
+  claim if result is some(next) {
+    enrollment.courses.has(next)
+      and rules.is_awaited(enrollment, departure, next, due_at(next, term))
+  }
+
+  claim every course in enrollment.courses, due: Day {
+    if rules.is_awaited(enrollment, departure, course, due) {
+      result is some(next) and next.dates.first.day_number() <= course.dates.first.day_number()
+    }
+  }
+
+  prove every course in enrollment.courses, due: Day {
+    first = course.dates.first.day_number()
+    rules.is_first_day_back(enrollment, first, first, due) == (due == due_at(course, term))
+  } by {
+    first = course.dates.first.day_number()
+    first_day_back_is_listed(enrollment, term, first, first, due)
+  }
 
   stopped = stopped_day(departure)
   gap_start = end_of_begun_courses(enrollment.courses, stopped)
@@ -91,6 +111,10 @@ pub fn next_module(enrollment: Enrollment, departure: Departure, term: Calendar)
 // The end of the courses that had begun by `stopped`, or that day itself if they're all over.
 fn end_of_begun_courses(courses: [Course], stopped: Day) -> Day {
   claim result >= stopped
+  claim result == stopped or any course in courses {
+    course.dates.first.day_number() <= stopped and result == course.dates.last.day_number()
+  }
+
   claim every course in courses {
     if course.dates.first.day_number() <= stopped { result >= course.dates.last.day_number() }
   }
@@ -124,6 +148,13 @@ pub fn due_at(course: Course, term: Calendar) -> Day {
 // If the student is on leave, returns the day by which they have to be back. That's the first
 // counted day after the leave, or the leave's last day if the term has no more.
 pub fn due_from_leave(enrollment: Enrollment, departure: Departure, term: Calendar) -> Day? {
+  proved require term == enrollment.calendar_of(enrollment.courses)
+  claim if result is some(due) {
+    any leave in enrollment.leaves { rules.is_away(enrollment, departure, leave, due) }
+  }
+
+  claim if result is none { not rules.is_on_leave(enrollment, departure) }
+
   if not departure.notices.is_empty() { return none }
 
   today = departure.as_of.day_number()
@@ -132,5 +163,33 @@ pub fn due_from_leave(enrollment: Enrollment, departure: Departure, term: Calend
   if stopped_day(departure) >= latest.last { return none }
 
   due = term.counted_days.first_where(day => day > latest.last) else latest.last
+  prove every day: Day {
+    rules.is_first_day_back(enrollment, latest.last + 1, latest.last, day) == (day == due)
+  } by {
+    first_day_back_is_listed(enrollment, term, latest.last + 1, latest.last, day)
+  }
+
+  // `latest` came from one of the leaves, and that's the one that the student is away on.
+  prove any leave in enrollment.leaves { leave.run() == latest }
+  prove every leave in enrollment.leaves {
+    if leave.run() == latest and today <= due { rules.is_away(enrollment, departure, leave, due) }
+  }
+
   if today <= due { due } else { none }
+}
+
+proof fn first_day_back_is_listed(
+  enrollment: Enrollment,
+  term: Calendar,
+  from: Int,
+  otherwise: Day,
+  due: Day,
+) {
+  require term == enrollment.calendar_of(enrollment.courses)
+  claim rules.is_first_day_back(enrollment, from, otherwise, due)
+    == (due == (term.counted_days.first_where(day => day >= from) else otherwise))
+
+  prove every day: Day {
+    term.counted_days.has(day) == rules.is_counted(enrollment, enrollment.courses, day)
+  }
 }

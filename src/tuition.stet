@@ -42,6 +42,7 @@ pub fn assess(enrollment: Enrollment, departure: Departure) -> Assessment {
       and result.days_scheduled == rules.days_scheduled(enrollment, enrollment.courses, left)
   }
 
+  claim if succeeds { is_standing_of(result.standing, enrollment, departure) }
   claim if succeeds and standing.is_confirmed_in_time(enrollment, departure) {
     result.standing is not :withdrew(_)
   }
@@ -83,12 +84,19 @@ pub fn assess(enrollment: Enrollment, departure: Departure) -> Assessment {
 
 fn standing_of(enrollment: Enrollment, departure: Departure, term: Calendar) -> Standing {
   proved require term == enrollment.calendar_of(enrollment.courses)
+  claim is_standing_of(result, enrollment, departure)
 
+  // The calendar lists every class day, so the code and the rule ask about the same days.
+  prove standing.has_finished(departure, term) == rules.has_finished(enrollment, departure)
   if standing.has_finished(departure, term) { return :finished }
 
   if standing.next_module(enrollment, departure, term) is some(course) {
     return_by = Date.from_day_number(standing.due_at(course, term))
-    return :between_modules(NextModule { course: course.name, return_by })
+    next = NextModule { course: course.name, return_by }
+
+    // Proving this apart from the other standings keeps the search short.
+    prove is_next_module(next, enrollment, departure)
+    return :between_modules(next)
   }
 
   if standing.due_from_leave(enrollment, departure, term) is some(due) {
