@@ -73,6 +73,11 @@ spec fn is_refund_of(
     and listed.refund.units == rules.cents_refunded(enrollment, course, left)
 }
 
+spec fn splits_the_tuition(listed: CourseRefund, course: Course) -> Bool {
+  0 <= listed.refund <= course.tuition
+    and listed.refund.units + listed.earned.units == course.tuition.units
+}
+
 // The drops are in order, and are exactly the days on which the course's refund falls.
 spec fn are_drops_of(drops: [Drop], course: Course, enrollment: Enrollment) -> Bool {
   calendar.is_rising(drops.map(drop => drop.on.day_number()))

@@ -1,6 +1,7 @@
 // What the bursar supplies, and the mistakes in it that are refused.
 import time { Date }
 import ./calendar { Calendar }
+import ./rules
 import ./scales { Amount, Scale }
 import ./spans { Length, Span }
 
@@ -62,9 +63,17 @@ Problem is Shown {
 }
 
 pub fn check(enrollment: Enrollment, departure: Departure) {
+  claim succeeds == rules.fit_together(enrollment, departure)
+  claim if fails Problem(problem) { rules.has_problem(enrollment, departure, problem) }
+
   var names = Set<Text>()
   var total: Amount = 0
-  for course in enrollment.courses {
+  for at, course in enrollment.courses {
+    invariant total.units == enrollment.courses[..at].sum(done => done.tuition.units)
+    invariant every name: Text {
+      names.has(name) == any done in enrollment.courses[..at] { done.name == name }
+    }
+
     if not names.add(course.name) { fail Problem.repeated_course(course.name) }
     if not enrollment.scales.has(course.scale) { fail Problem.unknown_scale(course.scale) }
     total = total.checked_add(course.tuition) else fail Problem.tuition_too_large

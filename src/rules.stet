@@ -3,10 +3,51 @@
 // A slip in code that a rule called would be in the rule too. So these call only std,
 // `Span.run` and `stopped_day`, whose own claims say exactly what they return.
 import ./calendar { all_days }
-import ./records { Course, Departure, Enrollment }
+import ./records { Course, Departure, Enrollment, Problem }
 import ./scales { Scale }
 import ./spans { Day, Span }
 import ./standing { stopped_day }
+
+// The records have this mistake.
+pub spec fn has_problem(enrollment: Enrollment, departure: Departure, problem: Problem) -> Bool {
+  courses = enrollment.courses
+  match problem {
+    :no_class_days => every day: Day { not is_class_day(enrollment, courses, day) }
+    :repeated_course(name) => any later in 0..courses.size, earlier in 0..later {
+      courses[earlier].name == name and courses[later].name == name
+    }
+    :unknown_scale(name) => not enrollment.scales.has(name)
+      and any course in courses { course.scale == name }
+    :unknown_course(name) => (every course in courses { course.name != name })
+      and any confirmation in departure.confirmations { confirmation.course == name }
+    :future_date(date) => date > departure.as_of
+      and (departure.last_attendance == date
+        or departure.notices.has(date)
+        or any confirmation in departure.confirmations { confirmation.on == date })
+    :tuition_too_large => courses.sum(course => course.tuition.units) > Int.max_value()
+  }
+}
+
+// The records have none of those mistakes, leaving aside whether there are any class days.
+pub spec fn fit_together(enrollment: Enrollment, departure: Departure) -> Bool {
+  courses = enrollment.courses
+  (every later in 0..courses.size, earlier in 0..later {
+    courses[earlier].name != courses[later].name
+  })
+    and (every course in courses { enrollment.scales.has(course.scale) })
+    and courses.sum(course => course.tuition.units) <= Int.max_value()
+    and (every confirmation in departure.confirmations {
+      confirmation.on <= departure.as_of
+        and any course in courses { course.name == confirmation.course }
+    })
+    and (every notice in departure.notices { notice <= departure.as_of })
+    and if departure.last_attendance is some(attended) { attended <= departure.as_of }
+}
+
+pub spec fn are_sound(enrollment: Enrollment, departure: Departure) -> Bool {
+  fit_together(enrollment, departure)
+    and any day: Day { is_class_day(enrollment, enrollment.courses, day) }
+}
 
 pub spec fn is_in_long_break(enrollment: Enrollment, day: Int) -> Bool {
   spans.in_long_run(enrollment.breaks.map(span => span.run()), enrollment.long_break_days, day)

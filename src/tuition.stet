@@ -36,6 +36,12 @@ pub data CourseRefund {
 
 // Fails with a `records.Problem` if the records don't fit together.
 pub fn assess(enrollment: Enrollment, departure: Departure) -> Assessment {
+  // Sound records always get an answer, and a refusal names a mistake that's really there.
+  claim never panics
+  claim terminates
+  claim succeeds == rules.are_sound(enrollment, departure)
+  claim if fails Problem(problem) { rules.has_problem(enrollment, departure, problem) }
+
   claim if succeeds {
     left = standing.effective_day(departure)
     result.days_completed == rules.days_completed(enrollment, enrollment.courses, left)
@@ -62,10 +68,8 @@ pub fn assess(enrollment: Enrollment, departure: Departure) -> Assessment {
   claim if succeeds and result.standing is :withdrew(withdrawal) {
     withdrawal.total_refund == withdrawal.courses.sum(course => course.refund)
       and every at, course in enrollment.courses {
-        listed = withdrawal.courses[at]
-        0 <= listed.refund <= course.tuition
-          and listed.refund.units + listed.earned.units == course.tuition.units
-          and are_on_counted_days(listed.drops, course, enrollment)
+        splits_the_tuition(withdrawal.courses[at], course)
+          and are_on_counted_days(withdrawal.courses[at].drops, course, enrollment)
       }
   }
 
@@ -84,6 +88,7 @@ pub fn assess(enrollment: Enrollment, departure: Departure) -> Assessment {
 
 fn standing_of(enrollment: Enrollment, departure: Departure, term: Calendar) -> Standing {
   proved require term == enrollment.calendar_of(enrollment.courses)
+  proved require rules.fit_together(enrollment, departure)
   claim is_standing_of(result, enrollment, departure)
 
   // The calendar lists every class day, so the code and the rule ask about the same days.
@@ -108,12 +113,13 @@ fn standing_of(enrollment: Enrollment, departure: Departure, term: Calendar) -> 
 
 fn withdrawal_on(day: Day, enrollment: Enrollment, term: Calendar) -> Withdrawal {
   proved require term == enrollment.calendar_of(enrollment.courses)
+  proved require every course in enrollment.courses { enrollment.scales.has(course.scale) }
+  proved require enrollment.courses.sum(course => course.tuition.units) <= Int.max_value()
+  claim never panics
   claim result.effective_date.day_number() == day
   claim result.total_refund == result.courses.sum(course => course.refund)
   claim result.courses.size == enrollment.courses.size
-  claim every at, course in enrollment.courses {
-    result.courses[at] == refund_of(course.name, schedule_of(course, enrollment, term), day)
-  }
+  claim every at, course in enrollment.courses { splits_the_tuition(result.courses[at], course) }
 
   claim every at, course in enrollment.courses {
     is_refund_of(result.courses[at], course, enrollment, day)
@@ -134,6 +140,14 @@ fn withdrawal_on(day: Day, enrollment: Enrollment, term: Calendar) -> Withdrawal
   courses = enrollment.courses.map(course => {
     refund_of(course.name, schedule_of(course, enrollment, term), day)
   })
+
+  // No refund is more than its tuition, so their total can't overflow.
+  prove every at, course in enrollment.courses {
+    0 <= courses[at].refund.units <= course.tuition.units
+  }
+
+  prove courses.sum(course => course.refund.units)
+    <= enrollment.courses.sum(course => course.tuition.units)
 
   Withdrawal {
     effective_date: Date.from_day_number(day),
