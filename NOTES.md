@@ -16,6 +16,10 @@ student aid (34 CFR 668.22). These choices move money, so the owner should confi
    bursar gives others. The gap runs from the end of the courses that the student had begun.
 5. **Does a confirmation hold for good?** No. It lapses if the module's first day passes without the
    student, or if they give notice after confirming.
+6. **Should a later leave hold off a withdrawal that was already found?** Today it does. A student
+   who stops coming in September, with a leave approved for November, has withdrawn in October, is
+   on leave in November, and has then withdrawn again with the same date and refund. Ruling that out
+   takes a limit on how long before a leave a student may stop coming, which the spec doesn't give.
 
 ## Rules that must always hold
 1. A date counts once, however many courses cover it.

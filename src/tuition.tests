@@ -86,3 +86,12 @@ test "a term with no class days is refused" {
   )
   expect assess(empty, departure("09-20", "09-20")) fails Problem.no_class_days
 }
+
+test "a leave that begins after a withdrawal was found puts the refund off, but doesn't change it" {
+  enrollment = Enrollment { ..two_modules(), leaves: [span("11-20", "11-25")] }
+  found = assess(enrollment, departure("11-19", "09-05"))
+  expect found.amounts() == "900.00 540.00"
+  expect assess(enrollment, departure(each("11-20", "11-26"), "09-05")).standing
+    == :on_leave(Leave { return_by: date("11-26") })
+  expect assess(enrollment, departure("11-27", "09-05")) == found
+}

@@ -1,0 +1,116 @@
+// What must never happen to a student or to the school. These are worded without src/rules.stet, so
+// that a mistake which the rules share with the code still has to get past them.
+part of tuition
+
+// The day is in a course and in no break at all, and the student had stopped coming before it.
+spec fn missed_a_class(enrollment: Enrollment, departure: Departure, day: Date) -> Bool {
+  (any course in enrollment.courses { course.dates.first <= day <= course.dates.last })
+    and (every rest in enrollment.breaks { not rest.first <= day <= rest.last })
+    and if departure.last_attendance is some(attended) { attended < day }
+}
+
+proof fn missed_class_is_unfinished(enrollment: Enrollment, departure: Departure, missed: Date) {
+  require missed_a_class(enrollment, departure, missed)
+  claim not rules.has_finished(enrollment, departure)
+
+  prove not spans.covers(enrollment.breaks.map(span => span.run()), missed.day_number())
+  prove rules.is_class_day(enrollment, enrollment.courses, missed.day_number())
+}
+
+// A student whose last word was a notice isn't made to wait for their refund.
+pub proof fn notice_is_never_ignored(
+  enrollment: Enrollment,
+  departure: Departure,
+  notice: Date,
+  missed: Date,
+) {
+  require missed_a_class(enrollment, departure, missed), departure.notices.has(notice)
+  require every confirmation in departure.confirmations { confirmation.on < notice }
+  claim if assess(enrollment, departure) returns found { found.standing is :withdrew(_) }
+
+  missed_class_is_unfinished(enrollment, departure, missed)
+  prove every course in enrollment.courses {
+    not rules.is_confirmed_within_gap(enrollment, departure, course)
+  }
+}
+
+// Nor is a student who said nothing, once their courses and leaves are all over.
+pub proof fn nobody_waits_forever(enrollment: Enrollment, departure: Departure, missed: Date) {
+  require missed_a_class(enrollment, departure, missed)
+  require every course in enrollment.courses { course.dates.last < departure.as_of }
+  require every leave in enrollment.leaves { leave.last < departure.as_of }
+  claim if assess(enrollment, departure) returns found { found.standing is :withdrew(_) }
+
+  missed_class_is_unfinished(enrollment, departure, missed)
+  prove every day: Day {
+    if rules.is_counted(enrollment, enrollment.courses, day) { day < departure.as_of.day_number() }
+  }
+
+  prove not rules.is_between_modules(enrollment, departure)
+  prove not rules.is_on_leave(enrollment, departure)
+}
+
+pub proof fn nobody_is_due_back_in_the_past(enrollment: Enrollment, departure: Departure) {
+  claim if assess(enrollment, departure) returns found {
+    match found.standing {
+      :between_modules(next) => next.return_by >= departure.as_of
+      :on_leave(leave) => leave.return_by >= departure.as_of
+      :withdrew(_) | :finished => true
+    }
+  }
+}
+
+// A refund that's been paid isn't put in doubt by assessing the same records on a later date. A
+// leave that begins in between is the exception, and is an open question in NOTES.md.
+pub proof fn waiting_never_undoes_a_withdrawal(
+  enrollment: Enrollment,
+  departure: Departure,
+  later: Date,
+) {
+  require departure.as_of <= later
+  require every leave in enrollment.leaves { not departure.as_of < leave.first <= later }
+  claim if assess(enrollment, departure) returns first and first.standing is :withdrew(_) {
+    assess(enrollment, Departure { ..departure, as_of: later }).standing is :withdrew(_)
+  }
+}
+
+// A student who's gone before any course begins gets all of their tuition back, from any scale that
+// starts at 100 percent.
+pub proof fn leaving_before_classes_costs_nothing(enrollment: Enrollment, departure: Departure) {
+  require every course in enrollment.courses { departure.as_of < course.dates.first }
+  claim if assess(enrollment, departure) returns found and found.standing is :withdrew(withdrawal) {
+    every at, course in enrollment.courses {
+      if enrollment.scales.get(course.scale) is some(scale)
+          and scale.steps.first() is some(step)
+          and step.refund_percent == 100 {
+        withdrawal.courses[at].refund == course.tuition
+      }
+    }
+  }
+
+  left = standing.effective_day(departure)
+  if rules.fit_together(enrollment, departure) {
+    prove left <= departure.as_of.day_number()
+    prove every course in enrollment.courses {
+      rules.days_completed(enrollment, rules.period_of(enrollment, course), left) == 0
+    } by {
+      prove every day in calendar.all_days() {
+        not rules.is_completed(enrollment, rules.period_of(enrollment, course), left, day)
+      }
+    }
+
+    prove every course in enrollment.courses {
+      if enrollment.scales.get(course.scale) is some(scale)
+          and scale.steps.first() is some(step)
+          and step.refund_percent == 100 {
+        rules.cents_refunded(enrollment, course, left) == course.tuition.units
+      }
+    } by {
+      scheduled = rules.days_scheduled(enrollment, rules.period_of(enrollment, course), left)
+      prove scheduled >= 0
+      if enrollment.scales.get(course.scale) is some(own) and own.steps.first() is some(first) {
+        prove rules.share_refunded(own, 0, scheduled) == first.refund_percent.units
+      }
+    }
+  }
+}
