@@ -67,6 +67,60 @@ test "a student between modules has no refunds" with scenarios {
   })
 }
 
+test "a student on leave, or one who finished, has no refunds" with scenarios {
+  dates = `"2026-09-30", "last_attendance": "2026-09-23", "notices": ["2026-09-25"]`
+  with_tool(() => {
+    away = example.replace(dates, `"2026-09-15", "last_attendance": "2026-09-11"`)
+    expect run_command("--json", input: away).stdout
+      == json.pretty(
+        [
+          `{"standing":{"status":"on_leave","return_by":"2026-09-21"},`,
+          `"days_completed":12,"days_scheduled":94}`,
+        ].join("")
+      ) + "\n"
+
+    done = example.replace(dates, `"2026-12-11", "last_attendance": "2026-12-11"`)
+    expect run_command("--json", input: done).stdout
+      == json.pretty(`{"standing":{"status":"finished"},"days_completed":87,"days_scheduled":87}`)
+        + "\n"
+  })
+}
+
+// The report on a student who finished a module on January 31, and confirmed one that begins on
+// `next`. The first module has a break of four days and one of five.
+fn report_with(next: Str, settings: Str = "") -> Text {
+  input = """
+    \{"enrollment": \{{settings} "scales": \{"s": \{"steps": []}},
+      "courses": [
+        \{"name": "A", "tuition": 1, "scale": "s",
+          "dates": \{"first": "2026-01-01", "last": "2026-01-31"}},
+        \{"name": "B", "tuition": 1, "scale": "s",
+          "dates": \{"first": "{next}", "last": "2026-03-31"}}],
+      "breaks": [\{"first": "2026-01-05", "last": "2026-01-08"},
+        \{"first": "2026-01-12", "last": "2026-01-16"}]},
+     "departure": \{"as_of": "2026-02-01", "last_attendance": "2026-01-31",
+      "confirmations": [\{"course": "B", "on": "2026-01-31"}]}}
+    """
+  run_command("", input: input).stdout
+}
+
+test "the allowed gap is 45 days, unless the records give another" with scenarios {
+  with_tool(() => {
+    expect report_with("2026-03-17").starts_with("Not withdrawn: between modules")
+    expect report_with("2026-03-18").starts_with("Withdrew, effective 2026-01-31")
+    expect report_with("2026-03-18", `"allowed_gap_days": 46,`)
+      .starts_with("Not withdrawn: between modules")
+  })
+}
+
+test "a break is long from 5 days, unless the records give another length" with scenarios {
+  with_tool(() => {
+    expect report_with("2026-03-31").contains("26 of 27 scheduled")
+    expect report_with("2026-03-31", `"long_break_days": 4,`).contains("22 of 23 scheduled")
+    expect report_with("2026-03-31", `"long_break_days": 6,`).contains("31 of 32 scheduled")
+  })
+}
+
 // Expects the example to be refused, with this in the message, once `from` is changed to `to`.
 fn expect_refusal(from: Str, to: Str, message: Str) {
   result = run_command("", input: example.replace(from, to))
@@ -88,6 +142,27 @@ test "a mistake in the records is refused, and named" with scenarios {
     expect_refusal(`"leaves"`, `"leave"`, "leave isn't allowed here")
     expect_refusal(`"module": {`, `"semester": {`, "appears twice")
     expect_refusal(`"module": {`, `"short": {`, `there's no scale named "module"`)
+    expect_refusal(
+      `"notices"`,
+      confirmed.replace("Statistics II", "Art"),
+      `for "Art", which isn't one of`,
+    )
+    expect_refusal("1800", "92233720368547758.07", "the tuition is too large to add up")
+    expect_refusal(
+      `"2026-09-05", "last": "2026-09-07"`,
+      `"2026-01-01", "last": "2026-12-31"`,
+      "no course has a day outside the long breaks",
+    )
+    expect_refusal(
+      `"leaves"`,
+      `"long_break_days": 0, "leaves"`,
+      `long_break_days": must be at least 1`,
+    )
+    expect_refusal(
+      `"leaves"`,
+      `"allowed_gap_days": -1, "leaves"`,
+      `allowed_gap_days": must be at least 0`,
+    )
     expect_refusal(
       `, "last_attendance": "2026-09-23", "notices": ["2026-09-25"]`,
       "",
