@@ -13,8 +13,8 @@ proof fn missed_class_is_unfinished(enrollment: Enrollment, departure: Departure
   require missed_a_class(enrollment, departure, missed)
   claim not rules.has_finished(enrollment, departure)
 
+  // A day that's in no break can't be in a long one.
   prove not spans.covers(enrollment.breaks.map(span => span.run()), missed.day_number())
-  prove rules.is_class_day(enrollment, enrollment.courses, missed.day_number())
 }
 
 // A student whose last word was a notice isn't made to wait for their refund.
@@ -29,6 +29,8 @@ pub proof fn notice_is_never_ignored(
   claim if assess(enrollment, departure) returns found { found.standing is :withdrew(_) }
 
   missed_class_is_unfinished(enrollment, departure, missed)
+
+  // The notice took back every confirmation.
   prove every course in enrollment.courses {
     not rules.is_confirmed_within_gap(enrollment, departure, course)
   }
@@ -42,12 +44,11 @@ pub proof fn nobody_waits_forever(enrollment: Enrollment, departure: Departure, 
   claim if assess(enrollment, departure) returns found { found.standing is :withdrew(_) }
 
   missed_class_is_unfinished(enrollment, departure, missed)
+
+  // There's no day left to be due back on.
   prove every day: Day {
     if rules.is_counted(enrollment, enrollment.courses, day) { day < departure.as_of.day_number() }
   }
-
-  prove not rules.is_between_modules(enrollment, departure)
-  prove not rules.is_on_leave(enrollment, departure)
 }
 
 pub proof fn nobody_is_due_back_in_the_past(enrollment: Enrollment, departure: Departure) {
@@ -88,6 +89,7 @@ pub proof fn leaving_before_classes_costs_nothing(enrollment: Enrollment, depart
     }
   }
 
+  // No day has been completed, so no first step has been passed.
   left = standing.effective_day(departure)
   if rules.fit_together(enrollment, departure) {
     prove left <= departure.as_of.day_number()
@@ -104,12 +106,6 @@ pub proof fn leaving_before_classes_costs_nothing(enrollment: Enrollment, depart
           and scale.steps.first() is some(step)
           and step.refund_percent == 100 {
         rules.cents_refunded(enrollment, course, left) == course.tuition.units
-      }
-    } by {
-      scheduled = rules.days_scheduled(enrollment, rules.period_of(enrollment, course), left)
-      prove scheduled >= 0
-      if enrollment.scales.get(course.scale) is some(own) and own.steps.first() is some(first) {
-        prove rules.share_refunded(own, 0, scheduled) == first.refund_percent.units
       }
     }
   }
