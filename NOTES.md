@@ -36,3 +36,6 @@ student aid (34 CFR 668.22). These choices move money, so the owner should confi
 - A student who never attended is taken to have stopped on the day of their first notice.
 - Any notice ends a leave, and a leave that hasn't begun by `as_of` doesn't hold off a withdrawal.
 - If no day counts after a leave, the student is on leave through its last day, and then withdrawn.
+- Under a scale that's measured over its course, a course with no day outside the long breaks stays
+  at the first step. One that ends during a leave stays where it was when the leave began, even if
+  the student comes back for another course.

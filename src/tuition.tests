@@ -95,3 +95,20 @@ test "a leave that begins after a withdrawal was found puts the refund off, but 
     == :on_leave(Leave { return_by: date("11-26") })
   expect assess(enrollment, departure("11-27", "09-05")) == found
 }
+
+fn by_course() -> Enrollment {
+  scale = Scale { ..standard_scale(), measured_over: :course }
+  Enrollment { ..two_modules(), scales: Map.of_pairs([("standard", scale)]) }
+}
+
+test "a course that's all in a long break stays at its own scale's first step" {
+  enrollment = Enrollment { ..by_course(), breaks: [span("09-01", "09-30")] }
+  algebra = assess(enrollment, departure("11-20", "11-20")).withdrawal().courses[0]
+  expect algebra.days_scheduled == 0 and algebra.refund == 1000 and algebra.drops.is_empty()
+}
+
+test "coming back for another course doesn't finish one that ended during the leave" {
+  enrollment = Enrollment { ..by_course(), leaves: [span("09-04", "10-15")] }
+  assessment = assess(enrollment, departure("11-20", "11-20"))
+  expect assessment.counts() == (23, 33) and assessment.amounts() == "900.00 0.00"
+}
