@@ -29,6 +29,8 @@ student aid (34 CFR 668.22). These choices move money, so the owner should confi
 5. A refund is what the course's scale gives: never negative, and never more than its tuition.
 6. The dates given for a refund's drops are exactly the days on which it drops.
 7. A refund never drops on a day of approved leave.
+8. A student who hasn't finished, and is neither between modules nor on leave, has withdrawn.
+9. Records are refused only for a mistake that's really in them.
 
 ## Other rules
 - A confirmation given on the same day as a notice stands.

@@ -49,7 +49,8 @@ The input is one student's `enrollment` and `departure`, as in
   completed run through the end of it.
 - **A student hasn't withdrawn** if they attended to the last class day (`finished`), are confirmed
   for a later module within the allowed gap (`between_modules`), or are on leave (`on_leave`). If
-  they aren't back by the date given, a later assessment finds that they withdrew.
+  they aren't back by the date given, a later assessment finds that they withdrew, unless another
+  confirmed module or another leave applies by then.
 - **The refund** comes from the first step whose `through_percent` the student hasn't passed, and
   past the last step there's none. So for a full refund before classes begin, start with a step
   through 0. Half a cent goes to the student. A scale that rises is refused.
@@ -75,21 +76,46 @@ pub fn notice_for(enrollment: Enrollment, departure: Departure) -> Text {
 ```
 
 ## What's proved, and what's tested
-Proved, whenever `assess` gives an answer:
-- The term's two counts take each date at most once, and no date in a long break. They're exactly
-  the days described above.
-- The effective date is the one described above, and later attendance or notices never make it
-  earlier.
-- A student who's confirmed for a later module within the allowed gap hasn't withdrawn, up to that
-  module's first day, provided that they've given no notice since confirming.
-- Of two withdrawals from the same enrollment, the one that's effective later never gets more back
-  for any course.
-- Each refund is between zero and the course's tuition, the rest is earned, and the total is the
-  refunds' sum.
-- Given a course's scale and the days that it's measured over, the refund is the right step's, to
-  the cent. The drops are exactly the dates on which it falls, and only a day that counts has one.
+These are proved of `assess`, for all records. The claims are in terms of
+[src/rules.stet](src/rules.stet), which states the rules date by date, apart from the code.
 
-Only tested, by examples and against a separate day-by-day model: picking each course's scale and
-days, the counts shown beside a course, who has finished or is on leave, the dates to be back by,
-and that everyone else has withdrawn. Which records are refused, reading JSON and printing are
-tested by examples alone. Dates, ranges and the order of a scale's steps are checked as they're read.
+- **Sound records get an answer.** `assess` refuses records exactly when two courses share a name, a
+  scale or a confirmed course is unknown, a date in the departure is later than `as_of`, the tuition
+  is too large to add up, or there's no class day. The refusal names a mistake that's really there.
+  It always ends and never panics, provided that memory doesn't run out.
+- **The counts** take each date at most once, and no date in a long break. They're exactly the days
+  described above, both for the term and beside each course.
+- **The effective date** is the one described above, and later attendance or notices never make it
+  earlier.
+- **A student has withdrawn** exactly when they haven't finished, aren't between modules and aren't
+  on leave. Those three, the module that's named and the date to be back by are as described above
+  and in NOTES.md. So a student who's confirmed for a later module within the allowed gap hasn't
+  withdrawn, up to the day that they're due there, unless they've given notice since confirming.
+- **Each course's refund** is what its own scale gives on its own tuition, over the days that the
+  scale asks for, to the cent. It's between zero and the tuition, the rest is earned, and the total
+  is the refunds' sum.
+- **The drops** are exactly the dates on which that refund falls, in order and with the new amounts.
+  None is in a leave or a long break.
+- **Leaving later never pays.** Of two withdrawals from the same enrollment, the one that's
+  effective later never gets more back for any course.
+
+[src/harms.stet](src/harms.stet) proves a few things in other words, in case those rules are wrong.
+For records that are accepted:
+- A student who stopped before a course day that's in no break has withdrawn, if they gave notice
+  after every confirmation, or once all their courses and leaves are over.
+- The date to be back by is never before `as_of`.
+- A student who has withdrawn still has on any later `as_of`, unless a leave begins in between. That
+  exception is question 6 in NOTES.md.
+- If `as_of` is before every course, a withdrawal gets all of a course's tuition back from a scale
+  that starts at 100 percent.
+
+The proofs stop at `assess`, and can't say whether the choices in NOTES.md are the owner's.
+- **Checked at run time,** as records are read or built: that dates are real, ranges are in order,
+  names aren't blank, numbers are in range, a scale doesn't rise, and a departure has an attendance
+  or a notice.
+- **Only tested, by examples:** that those checks let good values through, reading JSON and its
+  defaults, the report, the JSON output, the messages and the exit codes. test/large.sh runs the
+  longest term and 10,000 courses.
+- **Tested as well as proved:** whole assessments are compared with a separate day-by-day model. Its
+  cases have several scales, steps that end within a hundredth of a percent of a day's progress, and
+  courses that are confirmed more than once.
