@@ -74,6 +74,19 @@ test "a student who doesn't come back from leave loses nothing by it" {
   expect gone.counts() == (5, 60) and gone.amounts() == "900.00 540.00"
 }
 
+test "a notice that's given after a leave isn't a return from it" {
+  enrollment = Enrollment { ..two_modules(), leaves: [span("09-06", "11-29")] }
+  gone = assess(enrollment, departure("12-05", "09-05", [each("11-29", "11-30", "12-05")]))
+  expect gone.counts() == (5, 60) and gone.amounts() == "900.00 540.00"
+  expect gone.withdrawal().effective_date == date("11-29")
+}
+
+test "nor is it for a student who was on leave from the start" {
+  enrollment = Enrollment { ..two_modules(), leaves: [span("09-01", "11-29")] }
+  gone = assess(enrollment, departure("12-05", notices: ["11-30"]))
+  expect gone.counts() == (0, 60) and gone.amounts() == "1000.00 600.00"
+}
+
 test "a student who attends to the end has finished" {
   expect assess(two_modules(), departure("12-05", "11-30", ["12-01"]))
     == Assessment { standing: :finished, days_completed: 60, days_scheduled: 60 }
