@@ -110,3 +110,22 @@ pub proof fn leaving_before_classes_costs_nothing(enrollment: Enrollment, depart
     }
   }
 }
+
+// A student who never came back from a leave gets at least what they would have by withdrawing
+// during it, however late they tell the school.
+pub proof fn staying_away_after_a_leave_costs_nothing(
+  enrollment: Enrollment,
+  prompt: Departure,
+  late: Departure,
+  away: Date,
+) {
+  require any leave in enrollment.leaves { leave.first <= away <= leave.last }
+  require if late.last_attendance is some(attended) { attended < away }
+  claim if assess(enrollment, prompt) returns first
+      and first.standing is :withdrew(during)
+      and during.effective_date == away
+      and assess(enrollment, late) returns second
+      and second.standing is :withdrew(after) {
+    every at in 0..enrollment.courses.size { after.courses[at].refund >= during.courses[at].refund }
+  }
+}
