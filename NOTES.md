@@ -11,7 +11,9 @@ student aid (34 CFR 668.22). These choices move money, so the owner should confi
    notice it's the last attendance, so a student who just stops coming can get more back than one
    who stops on the same day and gives notice a week later.
 3. **Does leave that the student never came back from shorten the term?** No. Otherwise a student
-   whose leave ran to the end of term would have "completed" all of it, and get nothing back.
+   whose leave ran to the end of term would have "completed" all of it, and get nothing back. So
+   a notice that's given after such a leave is dated back to its last day. The US rule goes back to
+   its first day, which gives the same refund.
 4. **How long is a long break, and how long is the allowed gap?** Five days and 45 days, unless the
    bursar gives others. The gap runs from the end of the courses that the student had begun.
 5. **Does a confirmation hold for good?** No. It lapses if the module's first day passes without the
@@ -31,11 +33,14 @@ student aid (34 CFR 668.22). These choices move money, so the owner should confi
 7. A refund never drops on a day of approved leave.
 8. A student who hasn't finished, and is neither between modules nor on leave, has withdrawn.
 9. Records are refused only for a mistake that's really in them.
+10. A student who never came back from a leave is never charged for a day after it.
 
 ## Other rules
 - A confirmation given on the same day as a notice stands.
 - If a module begins in a long break or a leave, the student is due on the next day that counts.
 - A student who never attended is taken to have stopped on the day of their first notice.
+- Leaves that overlap or touch are one leave when a notice is dated back. Attending on a leave's
+  last day is coming back from it.
 - Any notice ends a leave, and a leave that hasn't begun by `as_of` doesn't hold off a withdrawal.
 - If no day counts after a leave, the student is on leave through its last day, and then withdrawn.
 - Under a scale that's measured over its course, a course with no day outside the long breaks stays

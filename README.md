@@ -45,8 +45,9 @@ The input is one student's `enrollment` and `departure`, as in
 - **Days.** Each calendar day that any course covers counts once, weekends included. Breaks that
   overlap or touch are one break, and a long one is in neither count. Leave is never completed, and
   it comes out of the scheduled days once a later day has been completed.
-- **The effective date** is the first notice or the last attendance, whichever is later. The days
-  completed run through the end of it.
+- **The effective date** is the first notice or the last attendance, whichever is later. But if the
+  student never came back from a leave, it's no later than that leave's last day. The days completed
+  run through the end of it.
 - **A student hasn't withdrawn** if they attended to the last class day (`finished`), are confirmed
   for a later module within the allowed gap (`between_modules`), or are on leave (`on_leave`). If
   they aren't back by the date given, a later assessment finds that they withdrew, unless another
@@ -103,6 +104,7 @@ These are proved of `assess`, for all records. The claims are in terms of
 For records that are accepted:
 - A student who stopped before a course day that's in no break has withdrawn, if they gave notice
   after every confirmation, or once all their courses and leaves are over.
+- A student who never came back from a leave gets at least what a withdrawal during it would have.
 - The date to be back by is never before `as_of`.
 - A student who has withdrawn still has on any later `as_of`, unless a leave begins in between. That
   exception is question 6 in NOTES.md.

@@ -90,7 +90,7 @@ pub proof fn leaving_before_classes_costs_nothing(enrollment: Enrollment, depart
   }
 
   // No day has been completed, so no first step has been passed.
-  left = standing.effective_day(departure)
+  left = standing.effective_day(enrollment, departure)
   if rules.fit_together(enrollment, departure) {
     prove left <= departure.as_of.day_number()
     prove every course in enrollment.courses {
@@ -127,5 +127,23 @@ pub proof fn staying_away_after_a_leave_costs_nothing(
       and assess(enrollment, late) returns second
       and second.standing is :withdrew(after) {
     every at in 0..enrollment.courses.size { after.courses[at].refund >= during.courses[at].refund }
+  }
+
+  left = standing.effective_day(enrollment, late)
+  standing.effective_within_leave(enrollment, late, away.day_number())
+  if rules.fit_together(enrollment, late) {
+    prove every course in enrollment.courses {
+      rules.cents_refunded(enrollment, course, left)
+        >= rules.cents_refunded(enrollment, course, away.day_number())
+    } by {
+      schedule = schedule_of(course, enrollment, enrollment.calendar_of(enrollment.courses))
+      schedule_follows_the_rules(schedule, course, enrollment, left)
+      schedule_follows_the_rules(schedule, course, enrollment, away.day_number())
+      if left <= away.day_number() {
+        refunds.refund_never_rises(schedule, left, away.day_number())
+      } else {
+        calendar.only_counted_days_make_progress(schedule.calendar, away.day_number(), left)
+      }
+    }
   }
 }

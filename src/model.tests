@@ -146,12 +146,21 @@ fn Case.standing(self, stopped: Int, left: Int) -> Standing {
   :withdrew(Withdrawal { effective_date: date_of(left), total_refund, courses })
 }
 
+// Walks on from the last attendance to `latest`, but stops where a leave ends.
+fn Case.effective_day(self, latest: Int) -> Int {
+  for day in (@attended else -1) + 1..latest {
+    if @is_on_leave(day) and not @is_on_leave(day + 1) { return day }
+  }
+
+  latest
+}
+
 // Returns none if the term has no class days.
 fn Case.expected(self) -> Assessment? {
   if @counts(@classes, -1).1 == 0 { return none }
 
   stopped = @attended else @notices.min() else panic("there's an attendance or a notice")
-  left = max(stopped, @notices.min() else stopped)
+  left = @effective_day(max(stopped, @notices.min() else stopped))
   (days_completed, days_scheduled) = @counts(@classes, left)
   Assessment { standing: @standing(stopped, left), days_completed, days_scheduled }
 }
@@ -287,6 +296,10 @@ test "the cases reach every standing, and each matches the model's" {
 // Names the rare things in a case that a slip would need in order to show.
 fn Case.rarities(self) -> List<Text> {
   var found = List<Text>()
+  if @notices.min() is some(notice) and @effective_day(notice) < notice {
+    found.push("a notice after a leave with no return")
+  }
+
   match @expected()?.standing {
     some(:withdrew(_)) => for class in @classes {
       steps = @policies[class.policy].steps
@@ -315,11 +328,11 @@ fn Case.rarities(self) -> List<Text> {
   found
 }
 
-test "the cases reach the edges of steps and cents, and confirmations that were given again" {
+test "the cases reach the edges of steps and cents, and the rarer orders of events" {
   var rng = random.new(1), seen = Map<Text, Int>()
   for _ in 0..1000 {
     for rarity in Set.of(random_case(edit rng).rarities()) { seen.increment(rarity) }
   }
 
-  expect seen.size == 5 and seen.all((_, count) => count >= 5)
+  expect seen.size == 6 and seen.all((_, count) => count >= 5)
 }

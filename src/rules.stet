@@ -57,6 +57,17 @@ pub spec fn is_in_leave(enrollment: Enrollment, day: Int) -> Bool {
   spans.covers(enrollment.leaves.map(span => span.run()), day)
 }
 
+// The day is the last of a leave, and the student didn't attend on it or afterward.
+pub spec fn ends_leave_without_return(
+  enrollment: Enrollment,
+  departure: Departure,
+  day: Int,
+) -> Bool {
+  is_in_leave(enrollment, day)
+    and not is_in_leave(enrollment, day + 1)
+    and if departure.last_attendance is some(attended) { attended.day_number() < day }
+}
+
 // One of the courses covers the day, and it isn't in a long break.
 pub spec fn is_class_day(enrollment: Enrollment, courses: [Course], day: Int) -> Bool {
   spans.covers(courses.map(course => course.dates.run()), day)

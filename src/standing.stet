@@ -4,22 +4,50 @@ import ./records { Course, Departure, Enrollment }
 import ./rules
 import ./spans { Day }
 
-// The first notice or the last attendance, whichever is later.
-pub fn effective_day(departure: Departure) -> Day {
-  claim departure.last_attendance?.day_number() == result
+// The first notice or the last attendance, whichever is later. But a notice isn't a return from
+// leave, so one that comes after a leave that the student never came back from is dated to its end.
+pub fn effective_day(enrollment: Enrollment, departure: Departure) -> Day {
+  spec is_attendance = departure.last_attendance?.day_number() == result
+  spec is_dated_back = not departure.notices.is_empty()
+    and rules.ends_leave_without_return(enrollment, departure, result)
+
+  claim is_attendance
+    or is_dated_back
     or any notice in departure.notices { notice.day_number() == result }
   claim if departure.last_attendance is some(attended) { attended.day_number() <= result }
   claim departure.notices.is_empty()
+    or is_dated_back
     or any notice in departure.notices { notice.day_number() <= result }
-  claim departure.last_attendance?.day_number() == result
-    or every notice in departure.notices { result <= notice.day_number() }
+  claim is_attendance or every notice in departure.notices { result <= notice.day_number() }
+  claim every day: Day {
+    if rules.ends_leave_without_return(enrollment, departure, day) { result <= day }
+  }
 
-  stopped = stopped_day(departure)
-  max(stopped, first_notice(departure) else stopped)
+  notice = first_notice(departure) else return stopped_day(departure)
+  dated = min(notice, end_of_leave_without_return(enrollment, departure) else notice)
+  max(dated, departure.last_attendance?.day_number() else dated)
+}
+
+// The last day of the first leave that ends after the last attendance. Leaves that touch are one.
+fn end_of_leave_without_return(enrollment: Enrollment, departure: Departure) -> Day? {
+  claim if result is some(last) { rules.ends_leave_without_return(enrollment, departure, last) }
+  claim every day: Day {
+    if rules.ends_leave_without_return(enrollment, departure, day) {
+      result is some(last) and last <= day
+    }
+  }
+
+  leaves = spans.merge(enrollment.leaves.map(leave => leave.run()))
+  some(attended) = departure.last_attendance else return leaves.first()?.last
+  leaves.first_where(leave => leave.last > attended.day_number())?.last
 }
 
 // Attending for longer, or giving each notice later, never makes the effective date earlier.
-pub proof fn later_dates_are_effective_later(earlier: Departure, later: Departure) {
+pub proof fn later_dates_are_effective_later(
+  enrollment: Enrollment,
+  earlier: Departure,
+  later: Departure,
+) {
   require if earlier.last_attendance is some(attended) {
     later.last_attendance is some(again) and attended.day_number() <= again.day_number()
   }
@@ -29,7 +57,21 @@ pub proof fn later_dates_are_effective_later(earlier: Departure, later: Departur
     notice.day_number() <= later.notices[at].day_number()
   }
 
-  claim effective_day(earlier) <= effective_day(later)
+  claim effective_day(enrollment, earlier) <= effective_day(enrollment, later)
+}
+
+// If the student didn't come back from the leave that `away` is in, it lasts to the effective date.
+pub proof fn effective_within_leave(enrollment: Enrollment, departure: Departure, away: Day) {
+  require rules.is_in_leave(enrollment, away)
+  require if departure.last_attendance is some(attended) { attended.day_number() < away }
+  claim every day in away..=effective_day(enrollment, departure) {
+    rules.is_in_leave(enrollment, day)
+  }
+
+  leaves = spans.merge(enrollment.leaves.map(leave => leave.run()))
+  if leaves.first_where(leave => leave.has(away)) is some(leave) {
+    prove rules.ends_leave_without_return(enrollment, departure, leave.last)
+  }
 }
 
 fn first_notice(departure: Departure) -> Day? {

@@ -43,7 +43,7 @@ pub fn assess(enrollment: Enrollment, departure: Departure) -> Assessment {
   claim if fails Problem(problem) { rules.has_problem(enrollment, departure, problem) }
 
   claim if succeeds {
-    left = standing.effective_day(departure)
+    left = standing.effective_day(enrollment, departure)
     result.days_completed == rules.days_completed(enrollment, enrollment.courses, left)
       and result.days_scheduled == rules.days_scheduled(enrollment, enrollment.courses, left)
   }
@@ -55,7 +55,7 @@ pub fn assess(enrollment: Enrollment, departure: Departure) -> Assessment {
 
   // Each course is listed in order, with the refund and the drops that the rules give it.
   claim if succeeds and result.standing is :withdrew(withdrawal) {
-    left = standing.effective_day(departure)
+    left = standing.effective_day(enrollment, departure)
     withdrawal.effective_date.day_number() == left
       and withdrawal.courses.size == enrollment.courses.size
       and every at, course in enrollment.courses {
@@ -77,8 +77,9 @@ pub fn assess(enrollment: Enrollment, departure: Departure) -> Assessment {
   term = enrollment.calendar_of(enrollment.courses)
   if term.class_days.is_empty() { fail Problem.no_class_days }
 
-  proof counts_are_of_dates(enrollment, enrollment.courses, term, standing.effective_day(departure))
-  progress = term.progress_on(standing.effective_day(departure))
+  effective = standing.effective_day(enrollment, departure)
+  proof counts_are_of_dates(enrollment, enrollment.courses, term, effective)
+  progress = term.progress_on(effective)
   Assessment {
     standing: standing_of(enrollment, departure, term),
     days_completed: progress.completed,
@@ -108,7 +109,7 @@ fn standing_of(enrollment: Enrollment, departure: Departure, term: Calendar) -> 
     return :on_leave(Leave { return_by: Date.from_day_number(due) })
   }
 
-  :withdrew(withdrawal_on(standing.effective_day(departure), enrollment, term))
+  :withdrew(withdrawal_on(standing.effective_day(enrollment, departure), enrollment, term))
 }
 
 fn withdrawal_on(day: Day, enrollment: Enrollment, term: Calendar) -> Withdrawal {
