@@ -92,6 +92,48 @@ test "a student who attends to the end has finished" {
     == Assessment { standing: :finished, days_completed: 60, days_scheduled: 60 }
 }
 
+test "a student whose module begins in a short break is due when the break is over" {
+  enrollment = Enrollment { ..two_modules(), breaks: [span("11-01", "11-03")] }
+  confirmed = [("Biology", "09-30")]
+  waiting = departure(each("11-02", "11-04"), "09-30", confirmed: confirmed)
+  expect assess(enrollment, waiting).standing
+    == :between_modules(NextModule { course: "Biology", return_by: date("11-04") })
+
+  missed = assess(enrollment, departure("11-05", "09-30", confirmed: confirmed))
+  expect missed.counts() == (30, 60) and missed.amounts() == "250.00 150.00"
+}
+
+test "so is one whose leave runs into a short break" {
+  enrollment = Enrollment {
+    ..two_modules(),
+    leaves: [span("09-06", "09-11")],
+    breaks: [span("09-12", "09-14")],
+  }
+
+  expect assess(enrollment, departure(each("09-13", "09-15"), "09-05")).standing
+    == :on_leave(Leave { return_by: date("09-15") })
+  expect assess(enrollment, departure("09-16", "09-05")).amounts() == "900.00 540.00"
+}
+
+test "a student who attends until a short break ends the term has finished" {
+  enrollment = Enrollment { ..two_modules(), breaks: [span("11-29", "11-30")] }
+  expect assess(enrollment, departure("12-05", "11-28")).standing == :finished
+  expect assess(enrollment, departure("12-05", "11-27")).counts() == (57, 60)
+  expect assess(enrollment, departure("12-05", "11-27")).standing is :withdrew(_)
+}
+
+test "a course that's all in a short break meets during it" {
+  var enrollment = Enrollment { ..by_course(), breaks: [span("11-01", "11-03")] }
+  enrollment.courses[1] = course("Workshop", "11-02", "11-03", 600)
+  confirmed = [("Workshop", "09-30")]
+  expect assess(enrollment, departure("11-02", "09-30", confirmed: confirmed)).standing
+    == :between_modules(NextModule { course: "Workshop", return_by: date("11-02") })
+  expect assess(enrollment, departure("11-03", "09-30", confirmed: confirmed)).amounts()
+    == "0.00 600.00"
+  expect assess(enrollment, departure("11-03", "11-02")).amounts() == "0.00 150.00"
+  expect assess(enrollment, departure("11-03", "11-03")).standing == :finished
+}
+
 test "a term with no class days is refused" {
   empty = each(
     Enrollment { ..two_modules(), courses: [] },
