@@ -147,3 +147,46 @@ pub proof fn staying_away_after_a_leave_costs_nothing(
     }
   }
 }
+
+spec fn is_open(enrollment: Enrollment, day: Int) -> Bool {
+  every rest in enrollment.breaks { not rest.run().first <= day <= rest.run().last }
+}
+
+// A course that's all in a break would have to meet during it.
+spec fn has_no_course_in_a_break(enrollment: Enrollment) -> Bool {
+  every course in enrollment.courses {
+    any day in course.dates.run().first..=course.dates.run().last { is_open(enrollment, day) }
+  }
+}
+
+// A student who has missed nothing but breaks hasn't withdrawn.
+pub proof fn attending_every_class_finishes(
+  enrollment: Enrollment,
+  departure: Departure,
+  attended: Date,
+) {
+  require has_no_course_in_a_break(enrollment), departure.last_attendance == attended
+  require every course in enrollment.courses, day: Day {
+    if course.dates.run().has(day) and is_open(enrollment, day) { day <= attended.day_number() }
+  }
+
+  claim if assess(enrollment, departure) returns found { found.standing is :finished }
+}
+
+// Nobody has to be back while the school is shut, if there's a `class` to come back to afterward.
+pub proof fn nobody_is_due_back_in_a_break(
+  enrollment: Enrollment,
+  departure: Departure,
+  class: Day,
+) {
+  require has_no_course_in_a_break(enrollment), is_open(enrollment, class)
+  require any course in enrollment.courses { course.dates.run().has(class) }
+  require every leave in enrollment.leaves { not leave.run().has(class) }
+  claim if assess(enrollment, departure) returns found {
+    match found.standing {
+      :between_modules(NextModule { return_by, .. }) | :on_leave(Leave { return_by }) =>
+        return_by.day_number() > class or is_open(enrollment, return_by.day_number())
+      :withdrew(_) | :finished => true
+    }
+  }
+}
