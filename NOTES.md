@@ -34,15 +34,16 @@ student aid (34 CFR 668.22). These choices move money, so the owner should confi
 8. A student who hasn't finished, and is neither between modules nor on leave, has withdrawn.
 9. Records are refused only for a mistake that's really in them.
 10. A student who never came back from a leave is never charged for a day after it.
+11. Nobody has to attend during a break, unless a course is wholly inside it.
 
 ## Other rules
 - A confirmation given on the same day as a notice stands.
-- If a module begins in a long break or a leave, the student is due on the next day that counts.
+- If a module begins in a break or a leave, the student is due on the term's next day of class.
 - A student who never attended is taken to have stopped on the day of their first notice.
 - Leaves that overlap or touch are one leave when a notice is dated back. Attending on a leave's
   last day is coming back from it.
 - Any notice ends a leave, and a leave that hasn't begun by `as_of` doesn't hold off a withdrawal.
-- If no day counts after a leave, the student is on leave through its last day, and then withdrawn.
+- If no class is left after a leave, the student is on leave through its last day, then withdrawn.
 - Under a scale that's measured over its course, a course with no day outside the long breaks stays
   at the first step. One that ends during a leave stays where it was when the leave began, even if
   the student comes back for another course.

@@ -52,6 +52,8 @@ The input is one student's `enrollment` and `departure`, as in
   for a later module within the allowed gap (`between_modules`), or are on leave (`on_leave`). If
   they aren't back by the date given, a later assessment finds that they withdrew, unless another
   confirmed module or another leave applies by then.
+- **Nobody has to attend during a break,** even a short one that counts. The last class day and the
+  date to be back by skip it. But a course that's wholly inside a short break meets during it.
 - **The refund** comes from the first step whose `through_percent` the student hasn't passed, and
   past the last step there's none. So for a full refund before classes begin, start with a step
   through 0. Half a cent goes to the student. A scale that rises is refused.
@@ -106,6 +108,8 @@ For records that are accepted:
   after every confirmation, or once all their courses and leaves are over.
 - A student who never came back from a leave gets at least what a withdrawal during it would have.
 - The date to be back by is never before `as_of`.
+- Unless a course is wholly inside a break, a student who missed nothing but breaks has finished,
+  and nobody with a class still to come is due back during a break.
 - A student who has withdrawn still has on any later `as_of`, unless a leave begins in between. That
   exception is question 6 in NOTES.md.
 - If `as_of` is before every course, a withdrawal gets all of a course's tuition back from a scale

@@ -38,6 +38,19 @@ pub fn Calendar.new(courses: [Run], long_breaks: [Run], leaves: [Run]) -> Calend
   Calendar { counted_days: without(class_days, leaves), class_days }
 }
 
+// The same calendar, with just the days that pass a test.
+pub fn Calendar.only(self, keeps: pure fn(Day) -> Bool) -> Calendar {
+  claim every day: Day {
+    result.class_days.has(day) == (@class_days.has(day) and keeps(day))
+  }
+
+  claim every day: Day {
+    result.counted_days.has(day) == (@counted_days.has(day) and keeps(day))
+  }
+
+  Calendar { class_days: @class_days.filter(keeps), counted_days: @counted_days.filter(keeps) }
+}
+
 // Lists each day that any of the runs covers.
 fn days_of(runs: [Run]) -> List<Day> {
   claim is_rising(result)

@@ -47,7 +47,7 @@ pub proof fn nobody_waits_forever(enrollment: Enrollment, departure: Departure, 
 
   // There's no day left to be due back on.
   prove every day: Day {
-    if rules.is_counted(enrollment, enrollment.courses, day) { day < departure.as_of.day_number() }
+    if rules.is_expected_in_class(enrollment, day) { day < departure.as_of.day_number() }
   }
 }
 
@@ -73,6 +73,17 @@ pub proof fn waiting_never_undoes_a_withdrawal(
   claim if assess(enrollment, departure) returns first and first.standing is :withdrew(_) {
     assess(enrollment, Departure { ..departure, as_of: later }).standing is :withdrew(_)
   }
+
+  waited = Departure { ..departure, as_of: later }
+  prove departure.as_of.day_number() <= later.day_number()
+  prove if rules.are_sound(enrollment, departure) { rules.are_sound(enrollment, waited) }
+  prove standing.stopped_day(waited) == standing.stopped_day(departure)
+  prove rules.has_finished(enrollment, waited) == rules.has_finished(enrollment, departure)
+  prove if rules.is_between_modules(enrollment, waited) {
+    rules.is_between_modules(enrollment, departure)
+  }
+
+  prove if rules.is_on_leave(enrollment, waited) { rules.is_on_leave(enrollment, departure) }
 }
 
 // A student who's gone before any course begins gets all of their tuition back, from any scale that
@@ -159,6 +170,25 @@ spec fn has_no_course_in_a_break(enrollment: Enrollment) -> Bool {
   }
 }
 
+proof fn open_days_are_meeting_days(enrollment: Enrollment) {
+  require has_no_course_in_a_break(enrollment)
+  claim every day: Day {
+    rules.is_meeting_day(enrollment, day)
+      == (is_open(enrollment, day)
+        and any course in enrollment.courses { course.dates.run().has(day) })
+  }
+
+  breaks = enrollment.breaks.map(span => span.run())
+  prove every day: Int { is_open(enrollment, day) == not spans.covers(breaks, day) }
+  prove every course in enrollment.courses {
+    not spans.covers_all(breaks, course.dates.run().first, course.dates.run().last)
+  }
+
+  prove every day: Day {
+    if is_open(enrollment, day) { not rules.is_in_long_break(enrollment, day) }
+  }
+}
+
 // A student who has missed nothing but breaks hasn't withdrawn.
 pub proof fn attending_every_class_finishes(
   enrollment: Enrollment,
@@ -171,6 +201,9 @@ pub proof fn attending_every_class_finishes(
   }
 
   claim if assess(enrollment, departure) returns found { found.standing is :finished }
+
+  open_days_are_meeting_days(enrollment)
+  prove rules.has_finished(enrollment, departure)
 }
 
 // Nobody has to be back while the school is shut, if there's a `class` to come back to afterward.
@@ -189,4 +222,7 @@ pub proof fn nobody_is_due_back_in_a_break(
       :withdrew(_) | :finished => true
     }
   }
+
+  open_days_are_meeting_days(enrollment)
+  prove rules.is_expected_in_class(enrollment, class)
 }

@@ -48,6 +48,16 @@ fn Case.has_class(self, classes: [Class], day: Int) -> Bool {
   classes.any(class => class.days.has(day)) and @break_length(day) < @long_break
 }
 
+fn Case.is_all_in_breaks(self, class: Class) -> Bool {
+  every day in class.days.first..=class.days.last { @break_length(day) > 0 }
+}
+
+fn Case.meets_on(self, day: Int) -> Bool {
+  @classes.any(class => {
+    @has_class([class], day) and (@break_length(day) == 0 or @is_all_in_breaks(class))
+  })
+}
+
 fn Case.is_on_leave(self, day: Int) -> Bool { @leaves.any(leave => leave.has(day)) }
 
 fn Case.counts(self, classes: [Class], left: Int) -> (Int, Int) {
@@ -105,7 +115,7 @@ fn Case.course_refund(self, class: Class, left: Int) -> CourseRefund {
 
 fn Case.first_day_back(self, from: Int) -> Int? {
   for day in from..horizon {
-    if @has_class(@classes, day) and not @is_on_leave(day) { return day }
+    if @meets_on(day) and not @is_on_leave(day) { return day }
   }
 
   none
@@ -117,9 +127,7 @@ fn Case.days_confirmed(self, class: Class) -> List<Int> {
 
 fn Case.standing(self, stopped: Int, left: Int) -> Standing {
   var has_more_classes = false
-  for day in stopped + 1..horizon {
-    has_more_classes = has_more_classes or @has_class(@classes, day)
-  }
+  for day in stopped + 1..horizon { has_more_classes = has_more_classes or @meets_on(day) }
 
   if @attended is not none and not has_more_classes { return :finished }
 
@@ -300,6 +308,14 @@ fn Case.rarities(self) -> List<Text> {
     found.push("a notice after a leave with no return")
   }
 
+  for class in @classes {
+    if @has_class([class], class.days.first) and @break_length(class.days.first) > 0 {
+      found.push(
+        if @is_all_in_breaks(class) { "all in a short break" } else { "begins in a short break" }
+      )
+    }
+  }
+
   match @expected()?.standing {
     some(:withdrew(_)) => for class in @classes {
       steps = @policies[class.policy].steps
@@ -334,5 +350,5 @@ test "the cases reach the edges of steps and cents, and the rarer orders of even
     for rarity in Set.of(random_case(edit rng).rarities()) { seen.increment(rarity) }
   }
 
-  expect seen.size == 6 and seen.all((_, count) => count >= 5)
+  expect seen.size == 8 and seen.all((_, count) => count >= 5)
 }

@@ -3,7 +3,7 @@ import time { Date }
 import ./calendar { Calendar }
 import ./rules
 import ./scales { Amount, Scale }
-import ./spans { Length, Span }
+import ./spans { Day, Length, Span }
 
 pub type Name = Text where not it.is_blank(), "can't be blank"
 pub type Gap = Int where it >= 0
@@ -28,6 +28,24 @@ pub fn Enrollment.calendar_of(self, courses: [Course]) -> Calendar {
     spans.long_runs(@breaks.map(span => span.run()), @long_break_days),
     @leaves.map(span => span.run()),
   )
+}
+
+// The days of the term on which a student can be in class. A short break counts toward the refund,
+// but only a course that's wholly inside it meets then.
+pub fn Enrollment.meetings(self) -> Calendar {
+  claim every day: Day {
+    result.class_days.has(day) == rules.is_meeting_day(self, day)
+  }
+
+  claim every day: Day {
+    result.counted_days.has(day) == rules.is_expected_in_class(self, day)
+  }
+
+  breaks = @breaks.map(span => span.run())
+  in_breaks = spans.runs_inside(@courses.map(course => course.dates.run()), breaks)
+  @calendar_of(@courses).only(day => {
+    not breaks.any(run => run.has(day)) or in_breaks.any(run => run.has(day))
+  })
 }
 
 // The student's word, given `on` a date, that they'll attend a course.

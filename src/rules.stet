@@ -78,6 +78,20 @@ pub spec fn is_counted(enrollment: Enrollment, courses: [Course], day: Int) -> B
   is_class_day(enrollment, courses, day) and not is_in_leave(enrollment, day)
 }
 
+// A class day that's in no break, unless it belongs to a course whose days are all in breaks.
+pub spec fn is_meeting_day(enrollment: Enrollment, day: Int) -> Bool {
+  breaks = enrollment.breaks.map(span => span.run())
+  is_class_day(enrollment, enrollment.courses, day)
+    and (not spans.covers(breaks, day)
+      or any run in enrollment.courses.map(course => course.dates.run()) {
+        run.first <= day <= run.last and spans.covers_all(breaks, run.first, run.last)
+      })
+}
+
+pub spec fn is_expected_in_class(enrollment: Enrollment, day: Int) -> Bool {
+  is_meeting_day(enrollment, day) and not is_in_leave(enrollment, day)
+}
+
 pub spec fn is_completed(enrollment: Enrollment, courses: [Course], left: Int, day: Int) -> Bool {
   day <= left and is_counted(enrollment, courses, day)
 }
@@ -131,21 +145,19 @@ pub spec fn drops_on(enrollment: Enrollment, course: Course, day: Int) -> Bool {
   cents_refunded(enrollment, course, day) < cents_refunded(enrollment, course, day - 1)
 }
 
-// The student attended on or after the term's last class day.
+// The student attended on or after the term's last meeting day.
 pub spec fn has_finished(enrollment: Enrollment, departure: Departure) -> Bool {
   departure.last_attendance is some(attended) and every day: Day {
-    if is_class_day(enrollment, enrollment.courses, day) { day <= attended.day_number() }
+    if is_meeting_day(enrollment, day) { day <= attended.day_number() }
   }
 }
 
-// `due` is the term's first counted day from `from` on, or `otherwise` if there isn't one.
+// `due` is the first day from `from` on when they're expected, or `otherwise` if there isn't one.
 pub spec fn is_first_day_back(enrollment: Enrollment, from: Int, otherwise: Int, due: Int) -> Bool {
-  if any day: Day {
-    day >= from and is_counted(enrollment, enrollment.courses, day)
-  } {
+  if any day: Day { day >= from and is_expected_in_class(enrollment, day) } {
     due >= from
-      and is_counted(enrollment, enrollment.courses, due)
-      and every day in from..due { not is_counted(enrollment, enrollment.courses, day) }
+      and is_expected_in_class(enrollment, due)
+      and every day in from..due { not is_expected_in_class(enrollment, day) }
   } else {
     due == otherwise
   }

@@ -79,6 +79,28 @@ pub fn long_runs(runs: [Run], length: Length) -> List<Run> {
   merged.filter(run => run.length() >= length)
 }
 
+// Keeps the runs whose every day is in one of the `others`.
+pub fn runs_inside(runs: [Run], others: [Run]) -> List<Run> {
+  claim every day: Day {
+    covers(result, day)
+      == any run in runs { run.has(day) and covers_all(others, run.first, run.last) }
+  }
+
+  merged = merge(others)
+  prove every run in runs {
+    covers_all(others, run.first, run.last)
+      == any other in merged { other.has(run.first) and other.has(run.last) }
+  } by {
+    if merged.first_where(other => other.has(run.first)) is some(other) {
+      prove not covers(merged, other.last + 1)
+    } else {
+      prove not covers(others, run.first)
+    }
+  }
+
+  runs.filter(run => merged.any(other => other.has(run.first) and other.has(run.last)))
+}
+
 proof fn long_run_is_one_run(runs: [Run], merged: [Run], length: Length, day: Day) {
   require are_apart(merged), every other: Int { covers(merged, other) == covers(runs, other) }
   claim in_long_run(runs, length, day)

@@ -90,9 +90,9 @@ pub fn stopped_day(departure: Departure) -> Day {
   departure.last_attendance?.day_number() else first_notice(departure) else never
 }
 
-pub fn has_finished(departure: Departure, term: Calendar) -> Bool {
+pub fn has_finished(departure: Departure, meetings: Calendar) -> Bool {
   departure.last_attendance is some(attended)
-    and term.class_days.all(day => day <= attended.day_number())
+    and meetings.class_days.all(day => day <= attended.day_number())
 }
 
 // The student has confirmed a later module that hasn't begun, and has given no notice since. It
@@ -115,12 +115,12 @@ pub spec fn is_confirmed_in_time(enrollment: Enrollment, departure: Departure) -
 }
 
 // The earliest confirmed module that the student can still come back for.
-pub fn next_module(enrollment: Enrollment, departure: Departure, term: Calendar) -> Course? {
-  proved require term == enrollment.calendar_of(enrollment.courses)
+pub fn next_module(enrollment: Enrollment, departure: Departure, meetings: Calendar) -> Course? {
+  proved require meetings == enrollment.meetings()
   claim if is_confirmed_in_time(enrollment, departure) { result is not none }
   claim if result is some(next) {
     enrollment.courses.has(next)
-      and rules.is_awaited(enrollment, departure, next, due_at(next, term))
+      and rules.is_awaited(enrollment, departure, next, due_at(next, meetings))
   }
 
   claim every course in enrollment.courses, due: Day {
@@ -131,10 +131,10 @@ pub fn next_module(enrollment: Enrollment, departure: Departure, term: Calendar)
 
   prove every course in enrollment.courses, due: Day {
     first = course.dates.first.day_number()
-    rules.is_first_day_back(enrollment, first, first, due) == (due == due_at(course, term))
+    rules.is_first_day_back(enrollment, first, first, due) == (due == due_at(course, meetings))
   } by {
     first = course.dates.first.day_number()
-    first_day_back_is_listed(enrollment, term, first, first, due)
+    first_day_back_is_listed(enrollment, meetings, first, first, due)
   }
 
   stopped = stopped_day(departure)
@@ -144,7 +144,7 @@ pub fn next_module(enrollment: Enrollment, departure: Departure, term: Calendar)
     first > stopped
       and first - gap_start <= enrollment.allowed_gap_days
       and is_confirmed(departure, course)
-      and departure.as_of.day_number() <= due_at(course, term)
+      and departure.as_of.day_number() <= due_at(course, meetings)
   })
 
   awaited.min_by(course => course.dates.first.day_number())
@@ -180,17 +180,17 @@ fn is_confirmed(departure: Departure, course: Course) -> Bool {
 
 // The day by which a student has to be back for a module. A break or a leave at its start puts it
 // off.
-pub fn due_at(course: Course, term: Calendar) -> Day {
+pub fn due_at(course: Course, meetings: Calendar) -> Day {
   claim result >= course.dates.first.day_number()
 
   first = course.dates.first.day_number()
-  term.counted_days.first_where(day => day >= first) else first
+  meetings.counted_days.first_where(day => day >= first) else first
 }
 
 // If the student is on leave, returns the day by which they have to be back. That's the first
-// counted day after the leave, or the leave's last day if the term has no more.
-pub fn due_from_leave(enrollment: Enrollment, departure: Departure, term: Calendar) -> Day? {
-  proved require term == enrollment.calendar_of(enrollment.courses)
+// meeting day after the leave, or the leave's last day if the term has no more.
+pub fn due_from_leave(enrollment: Enrollment, departure: Departure, meetings: Calendar) -> Day? {
+  proved require meetings == enrollment.meetings()
   claim if result is some(due) {
     any leave in enrollment.leaves { rules.is_away(enrollment, departure, leave, due) }
   }
@@ -204,11 +204,11 @@ pub fn due_from_leave(enrollment: Enrollment, departure: Departure, term: Calend
   latest = try begun.max_by(leave => leave.last)
   if stopped_day(departure) >= latest.last { return none }
 
-  due = term.counted_days.first_where(day => day > latest.last) else latest.last
+  due = meetings.counted_days.first_where(day => day > latest.last) else latest.last
   prove every day: Day {
     rules.is_first_day_back(enrollment, latest.last + 1, latest.last, day) == (day == due)
   } by {
-    first_day_back_is_listed(enrollment, term, latest.last + 1, latest.last, day)
+    first_day_back_is_listed(enrollment, meetings, latest.last + 1, latest.last, day)
   }
 
   // `latest` came from one of the leaves, and that's the one that the student is away on.
@@ -222,16 +222,16 @@ pub fn due_from_leave(enrollment: Enrollment, departure: Departure, term: Calend
 
 proof fn first_day_back_is_listed(
   enrollment: Enrollment,
-  term: Calendar,
+  meetings: Calendar,
   from: Int,
   otherwise: Day,
   due: Day,
 ) {
-  require term == enrollment.calendar_of(enrollment.courses)
+  require meetings == enrollment.meetings()
   claim rules.is_first_day_back(enrollment, from, otherwise, due)
-    == (due == (term.counted_days.first_where(day => day >= from) else otherwise))
+    == (due == (meetings.counted_days.first_where(day => day >= from) else otherwise))
 
   prove every day: Day {
-    term.counted_days.has(day) == rules.is_counted(enrollment, enrollment.courses, day)
+    meetings.counted_days.has(day) == rules.is_expected_in_class(enrollment, day)
   }
 }

@@ -2,10 +2,8 @@ import ./samples { course, date, departure, span, two_modules }
 
 fn day(month_and_day: Str) -> Day { date(month_and_day).day_number() }
 
-fn Enrollment.term(self) -> Calendar { @calendar_of(@courses) }
-
 fn Enrollment.awaits(self, student: Departure) -> Text {
-  next_module(self, student, @term())?.name else "nothing"
+  next_module(self, student, @meetings())?.name else "nothing"
 }
 
 fn confirmed_as_of(as_of: Str, notices: [Str] = []) -> Departure {
@@ -33,10 +31,10 @@ test "a notice is dated back to the end of the first leave that the student didn
 }
 
 test "only attending the last class day finishes the term" {
-  term = Enrollment { ..two_modules(), breaks: [span("11-26", "11-30")] }.term()
-  expect has_finished(departure("12-01", "11-25"), term)
-  expect not has_finished(departure("12-01", "11-24", ["12-01"]), term)
-  expect not has_finished(departure("12-01", notices: ["12-01"]), term)
+  meetings = Enrollment { ..two_modules(), breaks: [span("11-26", "11-30")] }.meetings()
+  expect has_finished(departure("12-01", "11-25"), meetings)
+  expect not has_finished(departure("12-01", "11-24", ["12-01"]), meetings)
+  expect not has_finished(departure("12-01", notices: ["12-01"]), meetings)
 }
 
 test "a module has to be confirmed, and still ahead" {
@@ -76,8 +74,8 @@ test "a student who misses one confirmed module is awaited at the next" {
 
 test "a leave lasts until the next counted day, unless the student returns or gives notice" {
   enrollment = Enrollment { ..two_modules(), leaves: [span("09-21", "09-30")] }
-  term = enrollment.term()
-  expect due_from_leave(enrollment, departure(each("09-21", "11-01"), "09-18"), term)
+  meetings = enrollment.meetings()
+  expect due_from_leave(enrollment, departure(each("09-21", "11-01"), "09-18"), meetings)
     == day("11-01")
 
   not_on_leave = each(
@@ -86,12 +84,12 @@ test "a leave lasts until the next counted day, unless the student returns or gi
     departure("11-01", "11-01"),
     departure("09-25", "09-18", ["09-24"]),
   )
-  expect due_from_leave(enrollment, not_on_leave, term) is none
+  expect due_from_leave(enrollment, not_on_leave, meetings) is none
 }
 
 test "a leave that outlasts the term ends on its own last day" {
   enrollment = Enrollment { ..two_modules(), leaves: [span("09-21", "12-10")] }
-  term = enrollment.term()
-  expect due_from_leave(enrollment, departure("12-10", "09-18"), term) == day("12-10")
-  expect due_from_leave(enrollment, departure("12-11", "09-18"), term) is none
+  meetings = enrollment.meetings()
+  expect due_from_leave(enrollment, departure("12-10", "09-18"), meetings) == day("12-10")
+  expect due_from_leave(enrollment, departure("12-11", "09-18"), meetings) is none
 }

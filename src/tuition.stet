@@ -92,12 +92,14 @@ fn standing_of(enrollment: Enrollment, departure: Departure, term: Calendar) -> 
   proved require rules.fit_together(enrollment, departure)
   claim is_standing_of(result, enrollment, departure)
 
-  // The calendar lists every class day, so the code and the rule ask about the same days.
-  prove standing.has_finished(departure, term) == rules.has_finished(enrollment, departure)
-  if standing.has_finished(departure, term) { return :finished }
+  meetings = enrollment.meetings()
 
-  if standing.next_module(enrollment, departure, term) is some(course) {
-    return_by = Date.from_day_number(standing.due_at(course, term))
+  // The calendar lists every meeting day, so the code and the rule ask about the same days.
+  prove standing.has_finished(departure, meetings) == rules.has_finished(enrollment, departure)
+  if standing.has_finished(departure, meetings) { return :finished }
+
+  if standing.next_module(enrollment, departure, meetings) is some(course) {
+    return_by = Date.from_day_number(standing.due_at(course, meetings))
     next = NextModule { course: course.name, return_by }
 
     // Proving this apart from the other standings keeps the search short.
@@ -105,7 +107,7 @@ fn standing_of(enrollment: Enrollment, departure: Departure, term: Calendar) -> 
     return :between_modules(next)
   }
 
-  if standing.due_from_leave(enrollment, departure, term) is some(due) {
+  if standing.due_from_leave(enrollment, departure, meetings) is some(due) {
     return :on_leave(Leave { return_by: Date.from_day_number(due) })
   }
 
