@@ -74,16 +74,14 @@ pub proof fn waiting_never_undoes_a_withdrawal(
     assess(enrollment, Departure { ..departure, as_of: later }).standing is :withdrew(_)
   }
 
+  // The later date leaves the records sound, and can't bring back a confirmation that has lapsed.
   waited = Departure { ..departure, as_of: later }
   prove departure.as_of.day_number() <= later.day_number()
   prove if rules.are_sound(enrollment, departure) { rules.are_sound(enrollment, waited) }
   prove standing.stopped_day(waited) == standing.stopped_day(departure)
-  prove rules.has_finished(enrollment, waited) == rules.has_finished(enrollment, departure)
   prove if rules.is_between_modules(enrollment, waited) {
     rules.is_between_modules(enrollment, departure)
   }
-
-  prove if rules.is_on_leave(enrollment, waited) { rules.is_on_leave(enrollment, departure) }
 }
 
 // A student who's gone before any course begins gets all of their tuition back, from any scale that
@@ -140,6 +138,7 @@ pub proof fn staying_away_after_a_leave_costs_nothing(
     every at in 0..enrollment.courses.size { after.courses[at].refund >= during.courses[at].refund }
   }
 
+  // The late withdrawal is effective before `away`, or else has made no progress since.
   left = standing.effective_day(enrollment, late)
   standing.effective_within_leave(enrollment, late, away.day_number())
   if rules.fit_together(enrollment, late) {
@@ -180,13 +179,6 @@ proof fn open_days_are_meeting_days(enrollment: Enrollment) {
 
   breaks = enrollment.breaks.map(span => span.run())
   prove every day: Int { is_open(enrollment, day) == not spans.covers(breaks, day) }
-  prove every course in enrollment.courses {
-    not spans.covers_all(breaks, course.dates.run().first, course.dates.run().last)
-  }
-
-  prove every day: Day {
-    if is_open(enrollment, day) { not rules.is_in_long_break(enrollment, day) }
-  }
 }
 
 // A student who has missed nothing but breaks hasn't withdrawn.
@@ -203,7 +195,6 @@ pub proof fn attending_every_class_finishes(
   claim if assess(enrollment, departure) returns found { found.standing is :finished }
 
   open_days_are_meeting_days(enrollment)
-  prove rules.has_finished(enrollment, departure)
 }
 
 // Nobody has to be back while the school is shut, if there's a `class` to come back to afterward.

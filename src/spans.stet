@@ -86,6 +86,7 @@ pub fn runs_inside(runs: [Run], others: [Run]) -> List<Run> {
       == any run in runs { run.has(day) and covers_all(others, run.first, run.last) }
   }
 
+  // Merged runs have free days between them, so a run that's covered is inside just one.
   merged = merge(others)
   prove every run in runs {
     covers_all(others, run.first, run.last)
@@ -93,8 +94,6 @@ pub fn runs_inside(runs: [Run], others: [Run]) -> List<Run> {
   } by {
     if merged.first_where(other => other.has(run.first)) is some(other) {
       prove not covers(merged, other.last + 1)
-    } else {
-      prove not covers(others, run.first)
     }
   }
 

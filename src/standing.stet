@@ -67,11 +67,6 @@ pub proof fn effective_within_leave(enrollment: Enrollment, departure: Departure
   claim every day in away..=effective_day(enrollment, departure) {
     rules.is_in_leave(enrollment, day)
   }
-
-  leaves = spans.merge(enrollment.leaves.map(leave => leave.run()))
-  if leaves.first_where(leave => leave.has(away)) is some(leave) {
-    prove rules.ends_leave_without_return(enrollment, departure, leave.last)
-  }
 }
 
 fn first_notice(departure: Departure) -> Day? {
@@ -213,9 +208,6 @@ pub fn due_from_leave(enrollment: Enrollment, departure: Departure, meetings: Ca
 
   // `latest` came from one of the leaves, and that's the one that the student is away on.
   prove any leave in enrollment.leaves { leave.run() == latest }
-  prove every leave in enrollment.leaves {
-    if leave.run() == latest and today <= due { rules.is_away(enrollment, departure, leave, due) }
-  }
 
   if today <= due { due } else { none }
 }
