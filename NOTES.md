@@ -9,19 +9,36 @@ student aid (34 CFR 668.22). These choices move money, so the owner should confi
    of one that hadn't begun. A scale can ask to be measured over each course's own dates instead.
 2. **Which date is effective?** The first notice or the last attendance, whichever is later. With no
    notice it's the last attendance, so a student who just stops coming can get more back than one
-   who stops on the same day and gives notice a week later.
+   who stops on the same day and gives notice a week later. Question 3 has the one exception.
 3. **Does leave that the student never came back from shorten the term?** No. Otherwise a student
    whose leave ran to the end of term would have "completed" all of it, and get nothing back. So
    a notice that's given after such a leave is dated back to its last day. The US rule goes back to
    its first day, which gives the same refund.
 4. **How long is a long break, and how long is the allowed gap?** Five days and 45 days, unless the
    bursar gives others. The gap runs from the end of the courses that the student had begun.
-5. **Does a confirmation hold for good?** No. It lapses if the module's first day passes without the
-   student, or if they give notice after confirming.
+5. **Does a confirmation hold for good?** No. It lapses if the module's first day of class passes
+   without the student, or if they give notice after confirming.
 6. **Should a later leave hold off a withdrawal that was already found?** Today it does. A student
    who stops coming in September, with a leave approved for November, has withdrawn in October, is
    on leave in November, and has then withdrawn again with the same date and refund. Ruling that out
    takes a limit on how long before a leave a student may stop coming, which the spec doesn't give.
+   It cuts the other way too: until a leave begins it holds nothing off, so a student has withdrawn
+   on the weekend before it, or between two leaves that take up the rest of their classes.
+7. **Should a notice from before a leave end that leave?** Today it does. A student who gives notice
+   on September 3, attends until September 20 and then goes on leave has withdrawn. Coming back
+   could take a notice back, as confirming does. For now the bursar has to leave such a notice out.
+8. **Should attendance on an unlikely day be refused?** Today any date up to `as_of` is accepted.
+   One that's mistyped a year early refunds the whole term. One during a leave doesn't end the
+   leave, so a student who came back early isn't charged for those days unless the bursar shortens
+   it.
+9. **Is a course that's wholly in a long break, such as a winter session, a real course?** None of
+   its days count. Measured over itself, it's refunded at the first step even if it was taken. A
+   student who confirms it isn't due until after it's over, and if it's their last course, one who
+   drops it has "finished" and gets nothing back. It could be refused, or its days could count.
+10. **Is a course that ended during a leave refunded?** Measured over itself, it stays where it was
+    when the leave began, even if the student comes back for another course. It could be all earned.
+11. **Has a student who never came, and never said so, withdrawn?** Their records are refused, as
+    they have no date to go by. They could get the refund for leaving before the term.
 
 ## Rules that must always hold
 1. A date counts once, however many courses cover it.
@@ -44,6 +61,3 @@ student aid (34 CFR 668.22). These choices move money, so the owner should confi
   last day is coming back from it.
 - Any notice ends a leave, and a leave that hasn't begun by `as_of` doesn't hold off a withdrawal.
 - If no class is left after a leave, the student is on leave through its last day, then withdrawn.
-- Under a scale that's measured over its course, a course with no day outside the long breaks stays
-  at the first step. One that ends during a leave stays where it was when the leave began, even if
-  the student comes back for another course.

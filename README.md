@@ -62,7 +62,8 @@ The input is one student's `enrollment` and `departure`, as in
 [NOTES.md](NOTES.md) has the choices that the owner should confirm.
 
 ## The library
-Call `assess` in src/tuition.stet, with the records that src/records.stet describes.
+Call `assess` in src/tuition.stet, with the records that src/records.stet describes. It's imported
+by its path, and isn't a package that another project can `stet add`.
 
 ```stet
 import ./records { Departure, Enrollment }

@@ -167,3 +167,36 @@ test "coming back for another course doesn't finish one that ended during the le
   assessment = assess(enrollment, departure("11-20", "11-20"))
   expect assessment.counts() == (23, 33) and assessment.amounts() == "900.00 0.00"
 }
+
+// The rest are today's answers to open questions in NOTES.md.
+test "a leave holds nothing off until it begins" {
+  enrollment = Enrollment {
+    ..two_modules(),
+    leaves: [span("09-06", "09-30"), span("11-01", "11-30")],
+  }
+
+  expect assess(enrollment, departure("10-15", "09-05")).amounts() == "900.00 540.00"
+  expect assess(enrollment, departure("11-01", "09-05")).standing is :on_leave(_)
+}
+
+test "a notice ends a later leave, even if the student attended in between" {
+  enrollment = Enrollment { ..two_modules(), leaves: [span("09-21", "09-28")] }
+  expect assess(enrollment, departure("09-25", "09-20", ["09-03"])).amounts() == "250.00 150.00"
+}
+
+test "attendance before the term, or during a leave, is accepted and completes nothing" {
+  expect assess(two_modules(), departure("11-21", "01-20")).amounts() == "1000.00 600.00"
+
+  enrollment = Enrollment { ..two_modules(), leaves: [span("09-06", "11-25")] }
+  expect assess(enrollment, departure("11-21", "11-20", ["11-20"])).counts() == (5, 60)
+}
+
+test "a course that's all in a long break isn't one that a student can miss" {
+  var enrollment = Enrollment { ..by_course(), breaks: [span("10-01", "10-31")] }
+  enrollment.courses.push(course("Drawing", "10-05", "10-20"))
+  expect assess(enrollment, departure("10-25", "09-30", confirmed: [("Drawing", "09-30")])).standing
+    == :between_modules(NextModule { course: "Drawing", return_by: date("11-01") })
+
+  _ = enrollment.courses.remove(1)
+  expect assess(enrollment, departure("10-02", "09-30", ["10-01"])).standing == :finished
+}
