@@ -3,6 +3,8 @@ import server/scenarios { CommandResult, run_command }
 
 const example: Str = embed "../examples/withdrawal.json"
 
+const example_dates = `"2026-09-30", "last_attendance": "2026-09-23", "notices": ["2026-09-25"]`
+
 const confirmed = `"confirmations": [{"course": "Statistics II", "on": "2026-09-25"}], "notices"`
 
 fn with_tool(scene: fn()) {
@@ -68,9 +70,8 @@ test "a student between modules has no refunds" with scenarios {
 }
 
 test "a student on leave, or one who finished, has no refunds" with scenarios {
-  dates = `"2026-09-30", "last_attendance": "2026-09-23", "notices": ["2026-09-25"]`
   with_tool(() => {
-    away = example.replace(dates, `"2026-09-15", "last_attendance": "2026-09-11"`)
+    away = example_on("09-15", "09-11")
     expect run_command("--json", input: away).stdout
       == json.pretty(
         [
@@ -79,11 +80,101 @@ test "a student on leave, or one who finished, has no refunds" with scenarios {
         ].join("")
       ) + "\n"
 
-    done = example.replace(dates, `"2026-12-11", "last_attendance": "2026-12-11"`)
+    done = example_on("12-11", "12-11")
     expect run_command("--json", input: done).stdout
       == json.pretty(`{"standing":{"status":"finished"},"days_completed":87,"days_scheduled":87}`)
         + "\n"
   })
+}
+
+// The example, for a student who last attended on another day of 2026 and has given no notice.
+fn example_on(as_of: Str, attended: Str) -> Text {
+  example.replace(example_dates, "\"2026-{as_of}\", \"last_attendance\": \"2026-{attended}\"")
+}
+
+fn with_leaves(input: Str, leaves: [(Str, Str)]) -> Text {
+  spans = leaves.map(((first, last)) => "\{\"first\": \"{first}\", \"last\": \"{last}\"}")
+  input.replace(`{"first": "2026-09-14", "last": "2026-09-20"}`, spans.join(", "))
+}
+
+fn expect_report(input: Str, report: Str) {
+  expect run_command("", input: input) == CommandResult { stdout: "{report}\n" }
+}
+
+test "a leave long after the student stopped coming doesn't undo their withdrawal" with scenarios {
+  expected = """
+    Withdrew, effective 2026-09-01
+    Days completed: 2 of 94 scheduled
+    Refund due: 3121.00
+
+    Course         Days  Earned   Refund  Refund drops to
+    Writing        2/94  180.00  1620.00  1620.00 on 2026-08-31
+                                          900.00 on 2026-09-09
+                                          450.00 on 2026-09-23
+                                          0.00 on 2026-10-17
+    Statistics I   2/47    0.00   750.50  300.20 on 2026-09-04
+                                          0.00 on 2026-09-23
+    Statistics II  0/38    0.00   750.50  300.20 on 2026-10-29
+                                          0.00 on 2026-11-19
+    """
+  input = with_leaves(example_on(each("10-15", "11-05"), "09-01"), [("2026-11-01", "2026-11-10")])
+  with_tool(() => expect_report(input, expected))
+}
+
+test "a student who misses at most six days before a leave is already on it" with scenarios {
+  due = "Not withdrawn: on leave, and due back by 2026-09-21"
+  with_tool(() => {
+    expect_report(example_on("09-12", "09-11"), "{due}\nDays completed: 12 of 94 scheduled")
+    expect_report(example_on("09-10", "09-04"), "{due}\nDays completed: 5 of 94 scheduled")
+  })
+}
+
+test "one who misses seven has withdrawn, even during the leave" with scenarios {
+  expected = """
+    Withdrew, effective 2026-09-03
+    Days completed: 4 of 94 scheduled
+    Refund due: 3121.00
+
+    Course         Days  Earned   Refund  Refund drops to
+    Writing        4/94  180.00  1620.00  1620.00 on 2026-08-31
+                                          900.00 on 2026-09-09
+                                          450.00 on 2026-09-28
+                                          0.00 on 2026-10-20
+    Statistics I   4/47    0.00   750.50  300.20 on 2026-09-04
+                                          0.00 on 2026-09-27
+    Statistics II  0/38    0.00   750.50  300.20 on 2026-10-29
+                                          0.00 on 2026-11-14
+    """
+  with_tool(() => expect_report(example_on("09-16", "09-03"), expected))
+}
+
+test "a student with a weekend between two leaves is due back after the second" with scenarios {
+  expected = """
+    Not withdrawn: on leave, and due back by 2026-09-26
+    Days completed: 12 of 94 scheduled
+    """
+  leaves = [("2026-09-14", "2026-09-18"), ("2026-09-21", "2026-09-25")]
+  with_tool(() => expect_report(with_leaves(example_on("09-12", "09-11"), leaves), expected))
+}
+
+test "a leave that begins after the last class holds nothing off" with scenarios {
+  expected = """
+    Withdrew, effective 2026-12-09
+    Days completed: 92 of 94 scheduled
+    Refund due: 0.00
+
+    Course          Days   Earned  Refund  Refund drops to
+    Writing        92/94  1800.00    0.00  1620.00 on 2026-08-31
+                                           900.00 on 2026-09-09
+                                           450.00 on 2026-09-23
+                                           0.00 on 2026-10-17
+    Statistics I   47/47   750.50    0.00  300.20 on 2026-09-04
+                                           0.00 on 2026-09-23
+    Statistics II  36/38   750.50    0.00  300.20 on 2026-10-29
+                                           0.00 on 2026-11-14
+    """
+  input = with_leaves(example_on("12-16", "12-09"), [("2026-12-14", "2027-01-20")])
+  with_tool(() => expect_report(input, expected))
 }
 
 // The report on a student who finished a module on January 31, and confirmed one that begins on
