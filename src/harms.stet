@@ -61,17 +61,15 @@ pub proof fn nobody_is_due_back_in_the_past(enrollment: Enrollment, departure: D
   }
 }
 
-// A refund that's been paid isn't put in doubt by assessing the same records on a later date. A
-// leave that begins in between is the exception, and is an open question in NOTES.md.
-pub proof fn waiting_never_undoes_a_withdrawal(
+// A refund that's been paid isn't put in doubt by assessing the same records on a later date.
+pub proof fn waiting_never_changes_a_withdrawal(
   enrollment: Enrollment,
   departure: Departure,
   later: Date,
 ) {
   require departure.as_of <= later
-  require every leave in enrollment.leaves { not departure.as_of < leave.first <= later }
   claim if assess(enrollment, departure) returns first and first.standing is :withdrew(_) {
-    assess(enrollment, Departure { ..departure, as_of: later }).standing is :withdrew(_)
+    assess(enrollment, Departure { ..departure, as_of: later }) returns second and second == first
   }
 
   // The later date leaves the records sound, and can't bring back a confirmation that has lapsed.
@@ -216,4 +214,43 @@ pub proof fn nobody_is_due_back_in_a_break(
 
   open_days_are_meeting_days(enrollment)
   prove rules.is_expected_in_class(enrollment, class)
+}
+
+// The school is open for a course on the day, or the course has no open day to meet on instead.
+spec fn has_class_on(enrollment: Enrollment, day: Int) -> Bool {
+  any course in enrollment.courses {
+    run = course.dates.run()
+    run.first <= day <= run.last
+      and (is_open(enrollment, day)
+        or every other in run.first..=run.last { not is_open(enrollment, other) })
+  }
+}
+
+// Any class after the day `after` and before the day `before` is in a leave.
+spec fn misses_nothing(enrollment: Enrollment, after: Int, before: Int) -> Bool {
+  every day in after + 1..before {
+    if has_class_on(enrollment, day) {
+      any leave in enrollment.leaves { leave.run().first <= day <= leave.run().last }
+    }
+  }
+}
+
+// A student who has given no notice, and missed no class since they `attended`, isn't withdrawn
+// on the way to a leave, during it or on the way back. It takes a `class` that's still to come, or
+// one that's in the leave if that isn't over.
+pub proof fn going_on_leave_is_not_withdrawing(
+  enrollment: Enrollment,
+  departure: Departure,
+  attended: Date,
+  leave: Span,
+  class: Day,
+) {
+  require departure.last_attendance == attended, departure.notices.is_empty()
+  require enrollment.leaves.has(leave), attended < leave.last
+  require misses_nothing(enrollment, attended.day_number(), leave.run().first)
+  require misses_nothing(enrollment, leave.run().last, departure.as_of.day_number())
+  require is_open(enrollment, class), leave.run().first <= class
+  require any course in enrollment.courses { course.dates.run().has(class) }
+  require departure.as_of <= leave.last or departure.as_of.day_number() <= class
+  claim if assess(enrollment, departure) returns found { found.standing is not :withdrew(_) }
 }
