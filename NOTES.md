@@ -18,12 +18,6 @@ student aid (34 CFR 668.22). These choices move money, so the owner should confi
    bursar gives others. The gap runs from the end of the courses that the student had begun.
 5. **Does a confirmation hold for good?** No. It lapses if the module's first day of class passes
    without the student, or if they give notice after confirming.
-6. **Should a later leave hold off a withdrawal that was already found?** Today it does. A student
-   who stops coming in September, with a leave approved for November, has withdrawn in October, is
-   on leave in November, and has then withdrawn again with the same date and refund. Ruling that out
-   takes a limit on how long before a leave a student may stop coming, which the spec doesn't give.
-   It cuts the other way too: until a leave begins it holds nothing off, so a student has withdrawn
-   on the weekend before it, or between two leaves that take up the rest of their classes.
 7. **Should a notice from before a leave end that leave?** Today it does. A student who gives notice
    on September 3, attends until September 20 and then goes on leave has withdrawn. Coming back
    could take a notice back, as confirming does. For now the bursar has to leave such a notice out.
@@ -52,12 +46,17 @@ student aid (34 CFR 668.22). These choices move money, so the owner should confi
 9. Records are refused only for a mistake that's really in them.
 10. A student who never came back from a leave is never charged for a day after it.
 11. Nobody has to attend during a break, unless a course is wholly inside it.
+12. A student who has withdrawn still has, with the same date and refunds, when the same records are
+    assessed on any later date.
+13. A student who gave no notice, and missed no class before going on leave, isn't withdrawn before
+    they're due back.
 
 ## Other rules
 - A confirmation given on the same day as a notice stands.
 - If a module begins in a break or a leave, the student is due on the term's next day of class.
 - A student who never attended is taken to have stopped on the day of their first notice.
-- Leaves that overlap or touch are one leave when a notice is dated back. Attending on a leave's
-  last day is coming back from it.
-- Any notice ends a leave, and a leave that hasn't begun by `as_of` doesn't hold off a withdrawal.
+- Attending on a leave's last day is coming back from it.
+- Any notice ends a leave.
+- The days missed before a leave add up from the last attendance, across any earlier leaves. A
+  weekend that's in no break is missed like any other day.
 - If no class is left after a leave, the student is on leave through its last day, then withdrawn.

@@ -44,14 +44,20 @@ The input is one student's `enrollment` and `departure`, as in
 ## How it decides
 - **Days.** Each calendar day that any course covers counts once, weekends included. Breaks that
   overlap or touch are one break, and a long one is in neither count. Leave is never completed, and
-  it comes out of the scheduled days once a later day has been completed.
+  it comes out of the scheduled days once a later day has been completed. Leaves that overlap or
+  touch are one leave.
 - **The effective date** is the first notice or the last attendance, whichever is later. But if the
   student never came back from a leave, it's no later than that leave's last day. The days completed
   run through the end of it.
 - **A student hasn't withdrawn** if they attended to the last class day (`finished`), are confirmed
   for a later module within the allowed gap (`between_modules`), or are on leave (`on_leave`). If
   they aren't back by the date given, a later assessment finds that they withdrew, unless another
-  confirmed module or another leave applies by then.
+  confirmed module or a leave applies by then. The first of those three that fits is given.
+- **A leave holds off a withdrawal,** whether or not it has begun by `as_of`, if it ends after the
+  last attendance, begins no later than the last class day, and the student misses at most six days
+  before it. A missed day is one after the last attendance on which classes meet and that's in no
+  leave, even if it's later than `as_of`. The student is due on the first day of class after the
+  last such leave.
 - **Nobody has to attend during a break,** even a short one that counts. The last class day and the
   date to be back by skip it. But a course that's wholly inside a short break meets during it.
 - **The refund** comes from the first step whose `through_percent` the student hasn't passed, and
@@ -111,8 +117,10 @@ For records that are accepted:
 - The date to be back by is never before `as_of`.
 - Unless a course is wholly inside a break, a student who missed nothing but breaks has finished,
   and nobody with a class still to come is due back during a break.
-- A student who has withdrawn still has on any later `as_of`, unless a leave begins in between. That
-  exception is question 6 in NOTES.md.
+- A student who has withdrawn gets the very same assessment on any later `as_of`.
+- A student who gave no notice and has missed no class isn't withdrawn before a leave, during it or
+  on the way back. That takes a course day in no break, on or after the leave's first day and, once
+  the leave is over, still to come.
 - If `as_of` is before every course, a withdrawal gets all of a course's tuition back from a scale
   that starts at 100 percent.
 

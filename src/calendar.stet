@@ -94,6 +94,14 @@ pub fn Calendar.progress_on(self, day: Int) -> Progress {
   Progress { completed, remaining: @class_days.size - passed }
 }
 
+// The number of counted days that are after one day and before another.
+pub fn Calendar.counted_between(self, after: Day, before: Day) -> Size {
+  claim result == @counted_days.count(day => after < day < before)
+
+  if before <= after { return 0 }
+  count_through(@counted_days, before - 1) - count_through(@counted_days, after)
+}
+
 fn count_through(days: [Day], last: Int) -> Size {
   proved require is_rising(days)
   claim result <= days.size

@@ -126,9 +126,9 @@ spec fn is_standing_of(found: Standing, enrollment: Enrollment, departure: Depar
   match found {
     :finished => is_finished
     :between_modules(next) => not is_finished and is_next_module(next, enrollment, departure)
-    :on_leave(away) => not is_finished and not is_between and any leave in enrollment.leaves {
-      rules.is_away(enrollment, departure, leave, away.return_by.day_number())
-    }
+    :on_leave(away) => not is_finished
+      and not is_between
+      and rules.is_away(enrollment, departure, away.return_by.day_number())
     :withdrew(_) =>
       not is_finished and not is_between and not rules.is_on_leave(enrollment, departure)
   }

@@ -47,8 +47,13 @@ pub proof fn nobody_waits_forever(enrollment: Enrollment, departure: Departure, 
 
   // There's no day left to be due back on.
   prove every day: Day {
-    if rules.is_expected_in_class(enrollment, day) { day < departure.as_of.day_number() }
+    if rules.is_expected_in_class(enrollment, day) or rules.is_in_leave(enrollment, day) {
+      day < departure.as_of.day_number()
+    }
   }
+
+  prove every due: Day { not rules.is_away(enrollment, departure, due) }
+  prove not rules.is_between_modules(enrollment, departure)
 }
 
 pub proof fn nobody_is_due_back_in_the_past(enrollment: Enrollment, departure: Departure) {
@@ -80,6 +85,12 @@ pub proof fn waiting_never_changes_a_withdrawal(
   prove if rules.is_between_modules(enrollment, waited) {
     rules.is_between_modules(enrollment, departure)
   }
+
+  prove every due: Day {
+    if rules.is_away(enrollment, waited, due) { rules.is_away(enrollment, departure, due) }
+  }
+
+  prove standing.effective_day(enrollment, waited) == standing.effective_day(enrollment, departure)
 }
 
 // A student who's gone before any course begins gets all of their tuition back, from any scale that
@@ -253,4 +264,29 @@ pub proof fn going_on_leave_is_not_withdrawing(
   require any course in enrollment.courses { course.dates.run().has(class) }
   require departure.as_of <= leave.last or departure.as_of.day_number() <= class
   claim if assess(enrollment, departure) returns found { found.standing is not :withdrew(_) }
+
+  // They weren't expected on any day so far, or on any up to the end of the leave.
+  meeting_days_have_class(enrollment)
+  stopped = standing.stopped_day(departure)
+  prove every day in stopped + 1..max(departure.as_of.day_number(), leave.run().last) {
+    not rules.is_expected_in_class(enrollment, day)
+  }
+
+  prove rules.is_meeting_day(enrollment, class)
+  standing.on_leave_until_a_class_is_missed(enrollment, departure, leave.run(), class)
+}
+
+proof fn meeting_days_have_class(enrollment: Enrollment) {
+  claim every day: Day {
+    if rules.is_meeting_day(enrollment, day) { has_class_on(enrollment, day) }
+  }
+
+  claim every day: Day {
+    if is_open(enrollment, day) and has_class_on(enrollment, day) {
+      rules.is_meeting_day(enrollment, day)
+    }
+  }
+
+  breaks = enrollment.breaks.map(span => span.run())
+  prove every day: Int { is_open(enrollment, day) == not spans.covers(breaks, day) }
 }

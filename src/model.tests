@@ -125,11 +125,36 @@ fn Case.days_confirmed(self, class: Class) -> List<Int> {
   @confirmations.filter(((name, _)) => name == class.name).map(((_, day)) => day)
 }
 
-fn Case.standing(self, stopped: Int, left: Int) -> Standing {
-  var has_more_classes = false
-  for day in stopped + 1..horizon { has_more_classes = has_more_classes or @meets_on(day) }
+fn Case.meets_from(self, first: Int) -> Bool {
+  any day in first..horizon { @meets_on(day) }
+}
 
-  if @attended is not none and not has_more_classes { return :finished }
+// Each unbroken stretch of leave that ends after `stopped`, with the days missed before it.
+fn Case.leaves_ahead(self, stopped: Int) -> List<(Stretch, Int)> {
+  var found = List<(Stretch, Int)>(), first = 0, missed = 0
+  for day in 0..horizon {
+    if not @is_on_leave(day) {
+      first = day + 1
+      if day > stopped and @meets_on(day) { missed += 1 }
+    } else if day > stopped and not @is_on_leave(day + 1) {
+      found.push((Stretch { first, last: day }, missed))
+    }
+  }
+
+  found
+}
+
+fn Case.end_of_holding_leave(self, stopped: Int) -> Int? {
+  var end: Int? = none
+  for (leave, missed) in @leaves_ahead(stopped) {
+    if missed <= 6 and @meets_from(leave.first) { end = leave.last }
+  }
+
+  end
+}
+
+fn Case.standing(self, stopped: Int, left: Int) -> Standing {
+  if @attended is not none and not @meets_from(stopped + 1) { return :finished }
 
   for class in @classes.sorted_by(class => class.days.first) {
     confirmed = @days_confirmed(class).max() else continue
@@ -142,11 +167,9 @@ fn Case.standing(self, stopped: Int, left: Int) -> Standing {
     }
   }
 
-  for leave in @leaves.sorted_by(leave => -leave.last) {
-    due = @first_day_back(leave.last + 1) else leave.last
-    if @notices.is_empty() and stopped < leave.last and leave.first <= @today <= due {
-      return :on_leave(Leave { return_by: date_of(due) })
-    }
+  if @notices.is_empty() and @end_of_holding_leave(stopped) is some(last) {
+    due = @first_day_back(last + 1) else last
+    if @today <= due { return :on_leave(Leave { return_by: date_of(due) }) }
   }
 
   courses = @classes.map(class => @course_refund(class, left))
@@ -316,6 +339,20 @@ fn Case.rarities(self) -> List<Text> {
     }
   }
 
+  if @attended is some(attended) and @notices.is_empty() and @meets_from(attended + 1) {
+    for at, (leave, missed) in @leaves_ahead(attended) {
+      if not @meets_from(leave.first) {
+        found.push("a leave after the last class")
+        continue
+      }
+
+      if missed == 6 { found.push("six days missed before a leave") }
+      if missed == 7 { found.push("seven days missed before a leave") }
+      if missed <= 6 and at > 0 { found.push("two leaves hold off a withdrawal") }
+      if missed <= 6 and leave.first > @today { found.push("a leave that hasn't begun") }
+    }
+  }
+
   match @expected()?.standing {
     some(:withdrew(_)) => for class in @classes {
       steps = @policies[class.policy].steps
@@ -346,9 +383,11 @@ fn Case.rarities(self) -> List<Text> {
 
 test "the cases reach the edges of steps and cents, and the rarer orders of events" {
   var rng = random.new(1), seen = Map<Text, Int>()
-  for _ in 0..1000 {
-    for rarity in Set.of(random_case(edit rng).rarities()) { seen.increment(rarity) }
+  for _ in 0..2000 {
+    case = random_case(edit rng)
+    expect case.actual() == case.expected()
+    for rarity in Set.of(case.rarities()) { seen.increment(rarity) }
   }
 
-  expect seen.size == 8 and seen.all((_, count) => count >= 5)
+  expect seen.size == 13 and seen.all((_, count) => count >= 10)
 }

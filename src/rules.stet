@@ -5,7 +5,7 @@
 import ./calendar { all_days }
 import ./records { Course, Departure, Enrollment, Problem }
 import ./scales { Scale }
-import ./spans { Day, Span }
+import ./spans { Day, Run }
 import ./standing { stopped_day }
 
 // The records have this mistake.
@@ -201,21 +201,41 @@ pub spec fn is_between_modules(enrollment: Enrollment, departure: Departure) -> 
   any course in enrollment.courses, due: Day { is_awaited(enrollment, departure, course, due) }
 }
 
-// Of the leaves that have begun, this one ends last. The student stopped before its end and has
-// given no notice, and is due back from it on the day `due`, which hasn't passed.
-pub spec fn is_away(enrollment: Enrollment, departure: Departure, leave: Span, due: Int) -> Bool {
-  today = departure.as_of.day_number()
-  last = leave.last.day_number()
-  departure.notices.is_empty()
-    and leave.first.day_number() <= today
-    and (every other in enrollment.leaves {
-      if other.first.day_number() <= today { other.last.day_number() <= last }
-    })
-    and stopped_day(departure) < last
-    and is_first_day_back(enrollment, last + 1, last, due)
-    and today <= due
+// Leaves that overlap or touch are one leave.
+pub spec fn is_whole_leave(enrollment: Enrollment, leave: Run) -> Bool {
+  spans.is_whole_run(enrollment.leaves.map(span => span.run()), leave)
+}
+
+pub spec fn is_missed(enrollment: Enrollment, attended: Int, before: Int, day: Int) -> Bool {
+  attended < day < before and is_expected_in_class(enrollment, day)
+}
+
+pub spec fn days_missed(enrollment: Enrollment, attended: Int, before: Int) -> Int {
+  all_days().count(day => is_missed(enrollment, attended, before, day))
+}
+
+// The leave ends after the last attendance, and begins no later than the last meeting day. The
+// student misses at most six days before it.
+pub spec fn holds_off(enrollment: Enrollment, attended: Int, leave: Run) -> Bool {
+  is_whole_leave(enrollment, leave)
+    and attended < leave.last
+    and (any day: Day { leave.first <= day and is_meeting_day(enrollment, day) })
+    and days_missed(enrollment, attended, leave.first) <= 6
+}
+
+// The student has given no notice. They're due back on the day `due`, which hasn't passed, from the
+// last leave that holds off their withdrawal.
+pub spec fn is_away(enrollment: Enrollment, departure: Departure, due: Int) -> Bool {
+  stopped = stopped_day(departure)
+  departure.notices.is_empty() and departure.as_of.day_number() <= due and any leave: Run {
+    holds_off(enrollment, stopped, leave)
+      and (every other: Run {
+        if holds_off(enrollment, stopped, other) { other.last <= leave.last }
+      })
+      and is_first_day_back(enrollment, leave.last + 1, leave.last, due)
+  }
 }
 
 pub spec fn is_on_leave(enrollment: Enrollment, departure: Departure) -> Bool {
-  any leave in enrollment.leaves, due: Day { is_away(enrollment, departure, leave, due) }
+  any due: Day { is_away(enrollment, departure, due) }
 }

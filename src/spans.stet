@@ -44,6 +44,13 @@ pub spec fn in_long_run(runs: [Run], length: Int, day: Int) -> Bool {
   any first in day - length + 1..=day { covers_all(runs, first, first + length - 1) }
 }
 
+// Every day of `whole` is covered, and neither of the days beside it is.
+pub spec fn is_whole_run(runs: [Run], whole: Run) -> Bool {
+  covers_all(runs, whole.first, whole.last)
+    and not covers(runs, whole.first - 1)
+    and not covers(runs, whole.last + 1)
+}
+
 // Joins the runs that overlap or touch.
 pub fn merge(runs: [Run]) -> List<Run> {
   claim are_apart(result)
@@ -116,5 +123,18 @@ proof fn long_run_is_one_run(runs: [Run], merged: [Run], length: Length, day: Da
     }
   } else {
     prove not covers(runs, day)
+  }
+}
+
+pub proof fn merged_runs_are_whole(runs: [Run], merged: [Run], whole: Run) {
+  require are_apart(merged), every day: Int { covers(merged, day) == covers(runs, day) }
+  claim merged.has(whole) == is_whole_run(runs, whole)
+
+  if merged.first_where(run => run.has(whole.first)) is some(run) {
+    prove not covers(merged, run.first - 1) and not covers(merged, run.last + 1)
+    prove is_whole_run(runs, run)
+    prove if is_whole_run(runs, whole) { run == whole }
+  } else {
+    prove not covers(runs, whole.first)
   }
 }

@@ -2,7 +2,10 @@
 import ./calendar { Calendar }
 import ./records { Course, Departure, Enrollment }
 import ./rules
-import ./spans { Day }
+import ./spans { Day, Run }
+
+// How many days a student may miss before a leave. This allows for a weekly class.
+const max_missed_days = 6
 
 // The first notice or the last attendance, whichever is later. But a notice isn't a return from
 // leave, so one that comes after a leave that the student never came back from is dated to its end.
@@ -37,7 +40,7 @@ fn end_of_leave_without_return(enrollment: Enrollment, departure: Departure) -> 
     }
   }
 
-  leaves = spans.merge(enrollment.leaves.map(leave => leave.run()))
+  leaves = whole_leaves(enrollment)
   some(attended) = departure.last_attendance else return leaves.first()?.last
   leaves.first_where(leave => leave.last > attended.day_number())?.last
 }
@@ -183,22 +186,16 @@ pub fn due_at(course: Course, meetings: Calendar) -> Day {
 }
 
 // If the student is on leave, returns the day by which they have to be back. That's the first
-// meeting day after the leave, or the leave's last day if the term has no more.
+// meeting day after the last leave that holds off their withdrawal, or that leave's last day if the
+// term has no more.
 pub fn due_from_leave(enrollment: Enrollment, departure: Departure, meetings: Calendar) -> Day? {
   proved require meetings == enrollment.meetings()
-  claim if result is some(due) {
-    any leave in enrollment.leaves { rules.is_away(enrollment, departure, leave, due) }
-  }
-
+  claim if result is some(due) { rules.is_away(enrollment, departure, due) }
   claim if result is none { not rules.is_on_leave(enrollment, departure) }
 
   if not departure.notices.is_empty() { return none }
 
-  today = departure.as_of.day_number()
-  begun = enrollment.leaves.map(leave => leave.run()).filter(leave => leave.first <= today)
-  latest = try begun.max_by(leave => leave.last)
-  if stopped_day(departure) >= latest.last { return none }
-
+  latest = try last_leave_holding_off(enrollment, stopped_day(departure), meetings)
   due = meetings.counted_days.first_where(day => day > latest.last) else latest.last
   prove every day: Day {
     rules.is_first_day_back(enrollment, latest.last + 1, latest.last, day) == (day == due)
@@ -206,10 +203,53 @@ pub fn due_from_leave(enrollment: Enrollment, departure: Departure, meetings: Ca
     first_day_back_is_listed(enrollment, meetings, latest.last + 1, latest.last, day)
   }
 
-  // `latest` came from one of the leaves, and that's the one that the student is away on.
-  prove any leave in enrollment.leaves { leave.run() == latest }
+  if departure.as_of.day_number() <= due { due } else { none }
+}
 
-  if today <= due { due } else { none }
+// This doesn't depend on the date of the assessment, so waiting can't undo a withdrawal.
+fn last_leave_holding_off(enrollment: Enrollment, attended: Day, meetings: Calendar) -> Run? {
+  proved require meetings == enrollment.meetings()
+  claim if result is some(latest) { rules.holds_off(enrollment, attended, latest) }
+  claim every leave: Run {
+    if rules.holds_off(enrollment, attended, leave) {
+      result is some(latest) and leave.last <= latest.last
+    }
+  }
+
+  prove every before: Day {
+    meetings.counted_between(attended, before) == rules.days_missed(enrollment, attended, before)
+  } by {
+    calendar.each_date_counts_once(
+      meetings.counted_days,
+      day => attended < day < before,
+      day => rules.is_missed(enrollment, attended, before, day),
+    )
+  }
+
+  last_meeting = try meetings.class_days.last()
+  whole_leaves(enrollment).last_where(leave => {
+    leave.last > attended
+      and leave.first <= last_meeting
+      and meetings.counted_between(attended, leave.first) <= max_missed_days
+  })
+}
+
+// The leaves in order, with those that overlap or touch made into one.
+fn whole_leaves(enrollment: Enrollment) -> List<Run> {
+  claim spans.are_apart(result)
+  claim every day: Int {
+    spans.covers(result, day) == rules.is_in_leave(enrollment, day)
+  }
+
+  claim every leave: Run { result.has(leave) == rules.is_whole_leave(enrollment, leave) }
+
+  records = enrollment.leaves.map(leave => leave.run())
+  merged = spans.merge(records)
+  prove every leave: Run { merged.has(leave) == spans.is_whole_run(records, leave) } by {
+    spans.merged_runs_are_whole(records, merged, leave)
+  }
+
+  merged
 }
 
 proof fn first_day_back_is_listed(
@@ -226,4 +266,62 @@ proof fn first_day_back_is_listed(
   prove every day: Day {
     meetings.counted_days.has(day) == rules.is_expected_in_class(enrollment, day)
   }
+}
+
+// `away` is some or all of a leave, and `class` is a meeting day that it begins by.
+pub proof fn on_leave_until_a_class_is_missed(
+  enrollment: Enrollment,
+  departure: Departure,
+  away: Run,
+  class: Day,
+) {
+  require departure.notices.is_empty(), stopped_day(departure) < away.last
+  require every day in away.first..=away.last { rules.is_in_leave(enrollment, day) }
+  require rules.is_meeting_day(enrollment, class), away.first <= class
+  require departure.as_of.day_number() <= max(away.last, class)
+  require every day in stopped_day(departure) + 1..max(departure.as_of.day_number(), away.last) {
+    not rules.is_expected_in_class(enrollment, day)
+  }
+
+  claim rules.is_on_leave(enrollment, departure)
+
+  stopped = stopped_day(departure)
+  today = departure.as_of.day_number()
+  meetings = enrollment.meetings()
+  leave_holds_if_nothing_is_missed(enrollment, stopped, away, class)
+  latest = last_leave_holding_off(enrollment, stopped, meetings) else never
+  due = meetings.counted_days.first_where(day => day > latest.last) else latest.last
+  first_day_back_is_listed(enrollment, meetings, latest.last + 1, latest.last, due)
+  if due < today {
+    // Then they're never expected again, so `class` is in a later leave that holds as well.
+    prove every day: Day {
+      if day > stopped { not rules.is_expected_in_class(enrollment, day) }
+    }
+
+    leave_holds_if_nothing_is_missed(enrollment, stopped, Run { first: class, last: class }, class)
+  }
+
+  prove rules.is_away(enrollment, departure, due)
+}
+
+proof fn leave_holds_if_nothing_is_missed(
+  enrollment: Enrollment,
+  attended: Day,
+  away: Run,
+  class: Day,
+) {
+  require attended < away.last, away.first <= class, rules.is_meeting_day(enrollment, class)
+  require every day in away.first..=away.last { rules.is_in_leave(enrollment, day) }
+  require every day in attended + 1..away.first { not rules.is_expected_in_class(enrollment, day) }
+  claim any leave: Run {
+    rules.holds_off(enrollment, attended, leave) and away.last <= leave.last
+  }
+
+  leave = whole_leaves(enrollment).first_where(leave => leave.has(away.first)) else never
+  prove rules.is_whole_leave(enrollment, leave) and away.last <= leave.last
+  prove every day in calendar.all_days() {
+    not rules.is_missed(enrollment, attended, leave.first, day)
+  }
+
+  prove rules.holds_off(enrollment, attended, leave)
 }

@@ -142,13 +142,22 @@ test "a term with no class days is refused" {
   expect assess(empty, departure("09-20", "09-20")) fails Problem.no_class_days
 }
 
-test "a leave that begins after a withdrawal was found puts the refund off, but doesn't change it" {
+test "a leave that begins long after a withdrawal changes nothing" {
   enrollment = Enrollment { ..two_modules(), leaves: [span("11-20", "11-25")] }
   found = assess(enrollment, departure("11-19", "09-05"))
   expect found.amounts() == "900.00 540.00"
-  expect assess(enrollment, departure(each("11-20", "11-26"), "09-05")).standing
-    == :on_leave(Leave { return_by: date("11-26") })
-  expect assess(enrollment, departure("11-27", "09-05")) == found
+  expect assess(enrollment, departure(each("11-20", "11-26", "11-27"), "09-05")) == found
+}
+
+test "a student is on leave between two leaves that take up the rest of their classes" {
+  enrollment = Enrollment {
+    ..two_modules(),
+    leaves: [span("09-06", "09-30"), span("11-01", "11-30")],
+  }
+
+  expect assess(enrollment, departure(each("10-15", "11-01"), "09-05")).standing
+    == :on_leave(Leave { return_by: date("11-30") })
+  expect assess(enrollment, departure("12-01", "09-05")).amounts() == "900.00 540.00"
 }
 
 fn by_course() -> Enrollment {
@@ -169,16 +178,6 @@ test "coming back for another course doesn't finish one that ended during the le
 }
 
 // The rest are today's answers to open questions in NOTES.md.
-test "a leave holds nothing off until it begins" {
-  enrollment = Enrollment {
-    ..two_modules(),
-    leaves: [span("09-06", "09-30"), span("11-01", "11-30")],
-  }
-
-  expect assess(enrollment, departure("10-15", "09-05")).amounts() == "900.00 540.00"
-  expect assess(enrollment, departure("11-01", "09-05")).standing is :on_leave(_)
-}
-
 test "a notice ends a later leave, even if the student attended in between" {
   enrollment = Enrollment { ..two_modules(), leaves: [span("09-21", "09-28")] }
   expect assess(enrollment, departure("09-25", "09-20", ["09-03"])).amounts() == "250.00 150.00"
