@@ -177,6 +177,15 @@ test "a leave that begins after the last class holds nothing off" with scenarios
   with_tool(() => expect_report(input, expected))
 }
 
+test "a student who gave notice and then came to class can still go on leave" with scenarios {
+  expected = """
+    Not withdrawn: on leave, and due back by 2026-09-21
+    Days completed: 12 of 94 scheduled
+    """
+  notice = `"notices": ["2026-09-01"], "as_of"`
+  with_tool(() => expect_report(example_on("09-16", "09-11").replace(`"as_of"`, notice), expected))
+}
+
 // The report on a student who finished a module on January 31, and confirmed one that begins on
 // `next`. The first module has a break of four days and one of five.
 fn report_with(next: Str, settings: Str = "") -> Text {
