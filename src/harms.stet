@@ -246,9 +246,9 @@ spec fn misses_nothing(enrollment: Enrollment, after: Int, before: Int) -> Bool 
   }
 }
 
-// A student who has given no notice, and missed no class since they `attended`, isn't withdrawn
-// on the way to a leave, during it or on the way back. It takes a `class` that's still to come, or
-// one that's in the leave if that isn't over.
+// A student who has given no notice and missed no class since they last `attended` isn't withdrawn
+// on the way to a leave, during it or on the way back. It takes a `class` from the leave's first
+// day on, which is still to come if the leave is over.
 pub proof fn going_on_leave_is_not_withdrawing(
   enrollment: Enrollment,
   departure: Departure,
@@ -256,7 +256,8 @@ pub proof fn going_on_leave_is_not_withdrawing(
   leave: Span,
   class: Day,
 ) {
-  require departure.last_attendance == attended, departure.notices.is_empty()
+  require departure.last_attendance == attended
+  require every notice in departure.notices { notice < attended }
   require enrollment.leaves.has(leave), attended < leave.last
   require misses_nothing(enrollment, attended.day_number(), leave.run().first)
   require misses_nothing(enrollment, leave.run().last, departure.as_of.day_number())
