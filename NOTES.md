@@ -18,9 +18,6 @@ student aid (34 CFR 668.22). These choices move money, so the owner should confi
    bursar gives others. The gap runs from the end of the courses that the student had begun.
 5. **Does a confirmation hold for good?** No. It lapses if the module's first day of class passes
    without the student, or if they give notice after confirming.
-7. **Should a notice from before a leave end that leave?** Today it does. A student who gives notice
-   on September 3, attends until September 20 and then goes on leave has withdrawn. Coming back
-   could take a notice back, as confirming does. For now the bursar has to leave such a notice out.
 8. **Should attendance on an unlikely day be refused?** Today any date up to `as_of` is accepted.
    One that's mistyped a year early refunds the whole term. One during a leave doesn't end the
    leave, so a student who came back early isn't charged for those days unless the bursar shortens
@@ -56,7 +53,8 @@ student aid (34 CFR 668.22). These choices move money, so the owner should confi
 - If a module begins in a break or a leave, the student is due on the term's next day of class.
 - A student who never attended is taken to have stopped on the day of their first notice.
 - Attending on a leave's last day is coming back from it.
-- Any notice ends a leave.
+- Attending after a notice takes it back only as far as leave goes. The notice still takes back an
+  earlier confirmation, and is still the first notice for the effective date.
 - The days missed before a leave add up from the last attendance, across any earlier leaves. A
   weekend that's in no break is missed like any other day.
 - If no class is left after a leave, the student is on leave through its last day, then withdrawn.

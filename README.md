@@ -57,7 +57,7 @@ The input is one student's `enrollment` and `departure`, as in
   last attendance, begins no later than the last class day, and the student misses at most six days
   before it. A missed day is one after the last attendance on which classes meet and that's in no
   leave, even if it's later than `as_of`. The student is due on the first day of class after the
-  last such leave.
+  last such leave. A notice ends a leave, unless the student attended on a later day.
 - **Nobody has to attend during a break,** even a short one that counts. The last class day and the
   date to be back by skip it. But a course that's wholly inside a short break meets during it.
 - **The refund** comes from the first step whose `through_percent` the student hasn't passed, and
@@ -112,15 +112,16 @@ These are proved of `assess`, for all records. The claims are in terms of
 [src/harms.stet](src/harms.stet) proves a few things in other words, in case those rules are wrong.
 For records that are accepted:
 - A student who stopped before a course day that's in no break has withdrawn, if they gave notice
-  after every confirmation, or once all their courses and leaves are over.
+  after every confirmation, or once all their courses and leaves are over. The first leaves out a
+  student who attended after the notice, and has a leave that ends later still.
 - A student who never came back from a leave gets at least what a withdrawal during it would have.
 - The date to be back by is never before `as_of`.
 - Unless a course is wholly inside a break, a student who missed nothing but breaks has finished,
   and nobody with a class still to come is due back during a break.
 - A student who has withdrawn gets the very same assessment on any later `as_of`.
-- A student who gave no notice and has missed no class isn't withdrawn before a leave, during it or
-  on the way back. That takes a course day in no break, on or after the leave's first day and, once
-  the leave is over, still to come.
+- A student who has given no notice and missed no class since they last attended isn't withdrawn
+  before a leave, during it or on the way back. That takes a course day in no break, on or after the
+  leave's first day and, once the leave is over, still to come.
 - If `as_of` is before every course, a withdrawal gets all of a course's tuition back from a scale
   that starts at 100 percent.
 

@@ -17,7 +17,8 @@ proof fn missed_class_is_unfinished(enrollment: Enrollment, departure: Departure
   prove not spans.covers(enrollment.breaks.map(span => span.run()), missed.day_number())
 }
 
-// A student whose last word was a notice isn't made to wait for their refund.
+// A student whose last word was a notice isn't made to wait for their refund, unless they came to
+// class afterward and have a leave ahead of them.
 pub proof fn notice_is_never_ignored(
   enrollment: Enrollment,
   departure: Departure,
@@ -26,6 +27,10 @@ pub proof fn notice_is_never_ignored(
 ) {
   require missed_a_class(enrollment, departure, missed), departure.notices.has(notice)
   require every confirmation in departure.confirmations { confirmation.on < notice }
+  require if departure.last_attendance is some(attended) and notice < attended {
+    every leave in enrollment.leaves { leave.last <= attended }
+  }
+
   claim if assess(enrollment, departure) returns found { found.standing is :withdrew(_) }
 
   missed_class_is_unfinished(enrollment, departure, missed)
@@ -33,6 +38,11 @@ pub proof fn notice_is_never_ignored(
   // The notice took back every confirmation.
   prove every course in enrollment.courses {
     not rules.is_confirmed_within_gap(enrollment, departure, course)
+  }
+
+  // It also ended any leave, unless there's none left to end.
+  prove rules.has_notice_in_force(departure) or every leave: Run {
+    not rules.holds_off(enrollment, standing.stopped_day(departure), leave)
   }
 }
 

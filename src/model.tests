@@ -167,7 +167,8 @@ fn Case.standing(self, stopped: Int, left: Int) -> Standing {
     }
   }
 
-  if @notices.is_empty() and @end_of_holding_leave(stopped) is some(last) {
+  has_ended_leave = @notices.any(day => day >= (@attended else day))
+  if not has_ended_leave and @end_of_holding_leave(stopped) is some(last) {
     due = @first_day_back(last + 1) else last
     if @today <= due { return :on_leave(Leave { return_by: date_of(due) }) }
   }
@@ -375,6 +376,7 @@ fn Case.rarities(self) -> List<Text> {
         found.push("confirmed again after a notice")
       }
     }
+    some(:on_leave(_)) => if not @notices.is_empty() { found.push("on leave after a notice") }
     else => {}
   }
 
@@ -389,5 +391,5 @@ test "the cases reach the edges of steps and cents, and the rarer orders of even
     for rarity in Set.of(case.rarities()) { seen.increment(rarity) }
   }
 
-  expect seen.size == 13 and seen.all((_, count) => count >= 10)
+  expect seen.size == 14 and seen.all((_, count) => count >= 10)
 }

@@ -223,11 +223,18 @@ pub spec fn holds_off(enrollment: Enrollment, attended: Int, leave: Run) -> Bool
     and days_missed(enrollment, attended, leave.first) <= 6
 }
 
-// The student has given no notice. They're due back on the day `due`, which hasn't passed, from the
+// The student gave a notice, and didn't attend on any later day.
+pub spec fn has_notice_in_force(departure: Departure) -> Bool {
+  any notice in departure.notices {
+    if departure.last_attendance is some(attended) { attended <= notice }
+  }
+}
+
+// No notice is in force. The student is due back on the day `due`, which hasn't passed, from the
 // last leave that holds off their withdrawal.
 pub spec fn is_away(enrollment: Enrollment, departure: Departure, due: Int) -> Bool {
   stopped = stopped_day(departure)
-  departure.notices.is_empty() and departure.as_of.day_number() <= due and any leave: Run {
+  not has_notice_in_force(departure) and departure.as_of.day_number() <= due and any leave: Run {
     holds_off(enrollment, stopped, leave)
       and (every other: Run {
         if holds_off(enrollment, stopped, other) { other.last <= leave.last }

@@ -193,9 +193,11 @@ pub fn due_from_leave(enrollment: Enrollment, departure: Departure, meetings: Ca
   claim if result is some(due) { rules.is_away(enrollment, departure, due) }
   claim if result is none { not rules.is_on_leave(enrollment, departure) }
 
-  if not departure.notices.is_empty() { return none }
+  // A notice ends a leave, unless the student came to class on a later day.
+  stopped = stopped_day(departure)
+  if departure.notices.any(notice => notice.day_number() >= stopped) { return none }
 
-  latest = try last_leave_holding_off(enrollment, stopped_day(departure), meetings)
+  latest = try last_leave_holding_off(enrollment, stopped, meetings)
   due = meetings.counted_days.first_where(day => day > latest.last) else latest.last
   prove every day: Day {
     rules.is_first_day_back(enrollment, latest.last + 1, latest.last, day) == (day == due)
@@ -275,7 +277,7 @@ pub proof fn on_leave_until_a_class_is_missed(
   away: Run,
   class: Day,
 ) {
-  require departure.notices.is_empty(), stopped_day(departure) < away.last
+  require not rules.has_notice_in_force(departure), stopped_day(departure) < away.last
   require every day in away.first..=away.last { rules.is_in_leave(enrollment, day) }
   require rules.is_meeting_day(enrollment, class), away.first <= class
   require departure.as_of.day_number() <= max(away.last, class)

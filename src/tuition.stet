@@ -8,7 +8,7 @@ import ./records { Course, Departure, Enrollment, Problem }
 import ./refunds { Drop, Schedule }
 import ./rules
 import ./scales { Amount }
-import ./spans { Day, Span }
+import ./spans { Day, Run, Span }
 import ./standing
 
 // The counts are the term's. If the student hasn't withdrawn, they're as if they had.

@@ -177,12 +177,21 @@ test "coming back for another course doesn't finish one that ended during the le
   expect assessment.counts() == (23, 33) and assessment.amounts() == "900.00 0.00"
 }
 
-// The rest are today's answers to open questions in NOTES.md.
-test "a notice ends a later leave, even if the student attended in between" {
+test "a notice ends a leave, unless the student attended on a later day" {
   enrollment = Enrollment { ..two_modules(), leaves: [span("09-21", "09-28")] }
-  expect assess(enrollment, departure("09-25", "09-20", ["09-03"])).amounts() == "250.00 150.00"
+  expect assess(enrollment, departure("09-25", "09-20", [each("09-03", "09-19")])).standing
+    == :on_leave(Leave { return_by: date("09-29") })
+
+  gone = each(
+    departure("09-25", "09-20", ["09-20"]),
+    departure("09-25", "09-20", ["09-03", "09-22"]),
+    departure("09-25", notices: ["09-20"]),
+    departure("09-30", "09-20", ["09-03"]),
+  )
+  expect assess(enrollment, gone).amounts() == "250.00 150.00"
 }
 
+// The rest are today's answers to open questions in NOTES.md.
 test "attendance before the term, or during a leave, is accepted and completes nothing" {
   expect assess(two_modules(), departure("11-21", "01-20")).amounts() == "1000.00 600.00"
 
