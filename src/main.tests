@@ -271,6 +271,20 @@ test "a mistake in the records is refused, and named" with scenarios {
   })
 }
 
+test "a course that's all in a long break is refused, and not refunded" with scenarios {
+  courses = [
+    `"scale": "module"}, {"name": "Field Week", "tuition": 600, "scale": "module",`,
+    `"dates": {"first": "2026-11-23", "last": "2026-11-27"}}]`,
+  ].join("")
+  input = example_on("12-03", "12-01").replace("\"scale\": \"module\"}\n    ]", courses)
+  with_tool(() => {
+    expect run_command("", input: input) == CommandResult {
+      exit_code: 1,
+      stderr: "tuition: \"Field Week\" has no day outside the long breaks\n",
+    }
+  })
+}
+
 test "a missing file or a wrong option exits with 2" with scenarios {
   with_tool(() => {
     expect run_command("x")
