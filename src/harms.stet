@@ -177,6 +177,43 @@ pub proof fn staying_away_after_a_leave_costs_nothing(
   }
 }
 
+// A course that the student attended to its end, with no leave during it, gets nothing back from a
+// scale that's measured over it and stops short of 100 percent.
+pub proof fn a_course_that_was_taken_is_earned(
+  enrollment: Enrollment,
+  departure: Departure,
+  at: Size,
+  scale: Scale,
+) {
+  require at < enrollment.courses.size
+  require enrollment.scales.get(enrollment.courses[at].scale) == scale
+  require scale.measured_over is :course, every step in scale.steps { step.through_percent < 100 }
+  require departure.last_attendance is some(attended)
+    and enrollment.courses[at].dates.last <= attended
+  require every leave in enrollment.leaves {
+    leave.last < enrollment.courses[at].dates.first
+      or enrollment.courses[at].dates.last < leave.first
+  }
+
+  claim if assess(enrollment, departure) returns found and found.standing is :withdrew(withdrawal) {
+    withdrawal.courses[at].refund == 0
+  }
+
+  // None of its days is still to come, so one completed day is enough to pass every step.
+  course = enrollment.courses[at]
+  left = standing.effective_day(enrollment, departure)
+  prove every day: Int {
+    rules.is_completed(enrollment, [course], left, day)
+      == rules.is_class_day(enrollment, [course], day)
+  }
+
+  prove every day in calendar.all_days() { not rules.is_to_come(enrollment, [course], left, day) }
+  completed = rules.days_completed(enrollment, [course], left)
+  prove rules.days_scheduled(enrollment, [course], left) == completed
+  prove if completed > 0 { rules.share_refunded(scale, completed, completed) == 0 }
+  prove if completed > 0 { rules.cents_refunded(enrollment, course, left) == 0 }
+}
+
 spec fn is_open(enrollment: Enrollment, day: Int) -> Bool {
   every rest in enrollment.breaks { not rest.run().first <= day <= rest.run().last }
 }

@@ -7,7 +7,7 @@ import ./calendar { Calendar }
 import ./records { Course, Departure, Enrollment, Problem }
 import ./refunds { Drop, Schedule }
 import ./rules
-import ./scales { Amount }
+import ./scales { Amount, Scale }
 import ./spans { Day, Run, Span }
 import ./standing
 
