@@ -22,10 +22,6 @@ student aid (34 CFR 668.22). These choices move money, so the owner should confi
    One that's mistyped a year early refunds the whole term. One during a leave doesn't end the
    leave, so a student who came back early isn't charged for those days unless the bursar shortens
    it.
-9. **Is a course that's wholly in a long break, such as a winter session, a real course?** None of
-   its days count. Measured over itself, it's refunded at the first step even if it was taken. A
-   student who confirms it isn't due until after it's over, and if it's their last course, one who
-   drops it has "finished" and gets nothing back. It could be refused, or its days could count.
 10. **Is a course that ended during a leave refunded?** Measured over itself, it stays where it was
     when the leave began, even if the student comes back for another course. It could be all earned.
 11. **Has a student who never came, and never said so, withdrawn?** Their records are refused, as

@@ -41,6 +41,10 @@ The input is one student's `enrollment` and `departure`, as in
 | `last_attendance`, `notices` | a date, and a list of dates. At least one date is needed |
 | `confirmations` | optional, each like `{"course": "Statistics II", "on": "2026-09-25"}` |
 
+Some cases have to be entered in a certain way:
+- **A course that's wholly inside a long break,** such as a winter session, is refused, since none
+  of its days could count. Shorten the break, or assess that session as its own term.
+
 ## How it decides
 - **Days.** Each calendar day that any course covers counts once, weekends included. Breaks that
   overlap or touch are one break, and a long one is in neither count. Leave is never completed, and
@@ -91,7 +95,8 @@ These are proved of `assess`, for all records. The claims are in terms of
 
 - **Sound records get an answer.** `assess` refuses records exactly when two courses share a name, a
   scale or a confirmed course is unknown, a date in the departure is later than `as_of`, the tuition
-  is too large to add up, or there's no class day. The refusal names a mistake that's really there.
+  is too large to add up, there's no course, or a course has no day outside the long breaks. The
+  refusal names a mistake that's really there.
   It always ends and never panics, provided that memory doesn't run out.
 - **The counts** take each date at most once, and no date in a long break. They're exactly the days
   described above, both for the term and beside each course.
@@ -115,6 +120,8 @@ For records that are accepted:
   after every confirmation, or once all their courses and leaves are over. The first leaves out a
   student who attended after the notice, and has a leave that ends later still.
 - A student who never came back from a leave gets at least what a withdrawal during it would have.
+- A course that was attended to its end, with no leave during it, gets nothing back from a scale
+  that's measured over it and whose steps stop short of 100 percent.
 - The date to be back by is never before `as_of`.
 - Unless a course is wholly inside a break, a student who missed nothing but breaks has finished,
   and nobody with a class still to come is due back during a break.

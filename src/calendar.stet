@@ -94,6 +94,12 @@ pub fn Calendar.progress_on(self, day: Int) -> Progress {
   Progress { completed, remaining: @class_days.size - passed }
 }
 
+pub fn Calendar.has_class_during(self, run: Run) -> Bool {
+  claim result == any day in @class_days { run.has(day) }
+
+  @class_days.get(count_through(@class_days, run.first - 1)) is some(next) and next <= run.last
+}
+
 // The number of counted days that are after one day and before another.
 pub fn Calendar.counted_between(self, after: Day, before: Day) -> Size {
   claim result == @counted_days.count(day => after < day < before)

@@ -210,8 +210,14 @@ pub proof fn a_course_that_was_taken_is_earned(
   prove every day in calendar.all_days() { not rules.is_to_come(enrollment, [course], left, day) }
   completed = rules.days_completed(enrollment, [course], left)
   prove rules.days_scheduled(enrollment, [course], left) == completed
-  prove if completed > 0 { rules.share_refunded(scale, completed, completed) == 0 }
-  prove if completed > 0 { rules.cents_refunded(enrollment, course, left) == 0 }
+  if rules.has_class_day(enrollment, course) {
+    period = enrollment.calendar_of([course])
+    counts_are_of_dates(enrollment, [course], period, left)
+    prove any day: Day { period.counted_days.has(day) and day <= left }
+    prove completed > 0
+    prove rules.share_refunded(scale, completed, completed) == 0
+    prove rules.cents_refunded(enrollment, course, left) == 0
+  }
 }
 
 spec fn is_open(enrollment: Enrollment, day: Int) -> Bool {

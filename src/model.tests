@@ -187,9 +187,21 @@ fn Case.effective_day(self, latest: Int) -> Int {
   latest
 }
 
-// Returns none if the term has no class days.
+// A refusal may name any one of these.
+fn Case.mistakes(self) -> List<Problem> {
+  var found = List<Problem>()
+  if @counts(@classes, -1).1 == 0 {
+    found.push(:no_class_days)
+  } else if @classes.first_where(class => @counts([class], -1).1 == 0) is some(class) {
+    found.push(:course_in_long_break(class.name))
+  }
+
+  found
+}
+
+// Returns none if the records have to be refused.
 fn Case.expected(self) -> Assessment? {
-  if @counts(@classes, -1).1 == 0 { return none }
+  if not @mistakes().is_empty() { return none }
 
   stopped = @attended else @notices.min() else panic("there's an attendance or a notice")
   left = @effective_day(max(stopped, @notices.min() else stopped))
@@ -233,7 +245,10 @@ fn Case.actual(self) -> Assessment? {
     confirmations: @confirmations.map(((course, day)) => Confirmation { course, on: date_of(day) }),
   }
 
-  tuition.assess(enrollment, departure) catch :no_class_days { none }
+  tuition.assess(enrollment, departure) catch problem {
+    expect @mistakes().has(problem)
+    none
+  }
 }
 
 fn random_stretch(edit rng: random.Rng, longest: Int) -> Stretch {
@@ -327,6 +342,10 @@ test "the cases reach every standing, and each matches the model's" {
 
 // Names the rare things in a case that a slip would need in order to show.
 fn Case.rarities(self) -> List<Text> {
+  if @mistakes().first() is some(mistake) {
+    return [if mistake is :no_class_days { "no class days" } else { "all in a long break" }]
+  }
+
   var found = List<Text>()
   if @notices.min() is some(notice) and @effective_day(notice) < notice {
     found.push("a notice after a leave with no return")
@@ -385,11 +404,11 @@ fn Case.rarities(self) -> List<Text> {
 
 test "the cases reach the edges of steps and cents, and the rarer orders of events" {
   var rng = random.new(1), seen = Map<Text, Int>()
-  for _ in 0..2000 {
+  for _ in 0..5000 {
     case = random_case(edit rng)
     expect case.actual() == case.expected()
     for rarity in Set.of(case.rarities()) { seen.increment(rarity) }
   }
 
-  expect seen.size == 14 and seen.all((_, count) => count >= 10)
+  expect seen.size == 16 and seen.all((_, count) => count >= 10)
 }

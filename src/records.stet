@@ -61,6 +61,7 @@ pub data Departure {
 
 pub type Problem =
   | no_class_days
+  | course_in_long_break(Text)
   | repeated_course(Text)
   | unknown_scale(Text)
   | unknown_course(Text)
@@ -71,6 +72,7 @@ Problem is Shown {
   fn text(self) -> Text {
     match self {
       :no_class_days => "no course has a day outside the long breaks"
+      :course_in_long_break(name) => "\"{name}\" has no day outside the long breaks"
       :repeated_course(name) => "two courses are named \"{name}\""
       :unknown_scale(name) => "there's no scale named \"{name}\""
       :unknown_course(name) => "a confirmation is for \"{name}\", which isn't one of the courses"
@@ -104,6 +106,26 @@ pub fn check(enrollment: Enrollment, departure: Departure) {
   // A mistyped year here would otherwise take away the whole refund.
   for date in departure.dates() {
     if date > departure.as_of { fail Problem.future_date(date) }
+  }
+}
+
+// A course with no day that counts could never be earned, even if it was taken.
+pub fn check_class_days(enrollment: Enrollment, term: Calendar) {
+  proved require term == enrollment.calendar_of(enrollment.courses)
+  claim succeeds == rules.have_class_days(enrollment)
+  claim if fails Problem(problem) {
+    every departure: Departure { rules.has_problem(enrollment, departure, problem) }
+  }
+
+  prove every course in enrollment.courses {
+    term.has_class_during(course.dates.run()) == rules.has_class_day(enrollment, course)
+  }
+
+  if term.class_days.is_empty() { fail Problem.no_class_days }
+  for course in enrollment.courses {
+    if not term.has_class_during(course.dates.run()) {
+      fail Problem.course_in_long_break(course.name)
+    }
   }
 }
 

@@ -13,6 +13,12 @@ pub spec fn has_problem(enrollment: Enrollment, departure: Departure, problem: P
   courses = enrollment.courses
   match problem {
     :no_class_days => every day: Day { not is_class_day(enrollment, courses, day) }
+    :course_in_long_break(name) => (any course in courses { has_class_day(enrollment, course) })
+      and any at in 0..courses.size {
+        courses[at].name == name
+          and not has_class_day(enrollment, courses[at])
+          and every earlier in 0..at { has_class_day(enrollment, courses[earlier]) }
+      }
     :repeated_course(name) => any later in 0..courses.size, earlier in 0..later {
       courses[earlier].name == name and courses[later].name == name
     }
@@ -28,7 +34,7 @@ pub spec fn has_problem(enrollment: Enrollment, departure: Departure, problem: P
   }
 }
 
-// The records have none of those mistakes, leaving aside whether there are any class days.
+// The records have none of those mistakes, leaving aside those about class days.
 pub spec fn fit_together(enrollment: Enrollment, departure: Departure) -> Bool {
   courses = enrollment.courses
   (every later in 0..courses.size, earlier in 0..later {
@@ -44,9 +50,21 @@ pub spec fn fit_together(enrollment: Enrollment, departure: Departure) -> Bool {
     and if departure.last_attendance is some(attended) { attended <= departure.as_of }
 }
 
+pub spec fn has_class_day(enrollment: Enrollment, course: Course) -> Bool {
+  any day: Day {
+    course.dates.first.day_number() <= day <= course.dates.last.day_number()
+      and not is_in_long_break(enrollment, day)
+  }
+}
+
+// There's a course, and each one has a day outside the long breaks.
+pub spec fn have_class_days(enrollment: Enrollment) -> Bool {
+  enrollment.courses.size > 0
+    and every course in enrollment.courses { has_class_day(enrollment, course) }
+}
+
 pub spec fn are_sound(enrollment: Enrollment, departure: Departure) -> Bool {
-  fit_together(enrollment, departure)
-    and any day: Day { is_class_day(enrollment, enrollment.courses, day) }
+  fit_together(enrollment, departure) and have_class_days(enrollment)
 }
 
 pub spec fn is_in_long_break(enrollment: Enrollment, day: Int) -> Bool {

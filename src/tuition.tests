@@ -165,10 +165,17 @@ fn by_course() -> Enrollment {
   Enrollment { ..two_modules(), scales: Map.of_pairs([("standard", scale)]) }
 }
 
-test "a course that's all in a long break stays at its own scale's first step" {
-  enrollment = Enrollment { ..by_course(), breaks: [span("09-01", "09-30")] }
-  algebra = assess(enrollment, departure("11-20", "11-20")).withdrawal().courses[0]
-  expect algebra.days_scheduled == 0 and algebra.refund == 1000 and algebra.drops.is_empty()
+test "the first course that's all in a long break is refused, whatever its scale" {
+  breaks = [span("10-16", "10-31"), span("10-01", "10-15")]
+  var enrollment = Enrollment { ..each(two_modules(), by_course()), breaks }
+  enrollment.courses += [course("Pottery", "10-21", "10-31"), course("Drawing", "10-01", "10-20")]
+  expect assess(enrollment, departure("11-20", "11-20")) fails :course_in_long_break("Pottery")
+
+  enrollment.courses[2] = course("Pottery", "10-21", "11-01")
+  expect assess(enrollment, departure("11-20", "11-20")) fails :course_in_long_break("Drawing")
+
+  enrollment.courses[3] = course("Drawing", "09-30", "10-20")
+  expect assess(enrollment, departure("11-20", "11-20")).counts() == (50, 60)
 }
 
 test "coming back for another course doesn't finish one that ended during the leave" {
@@ -197,14 +204,4 @@ test "attendance before the term, or during a leave, is accepted and completes n
 
   enrollment = Enrollment { ..two_modules(), leaves: [span("09-06", "11-25")] }
   expect assess(enrollment, departure("11-21", "11-20", ["11-20"])).counts() == (5, 60)
-}
-
-test "a course that's all in a long break isn't one that a student can miss" {
-  var enrollment = Enrollment { ..by_course(), breaks: [span("10-01", "10-31")] }
-  enrollment.courses.push(course("Drawing", "10-05", "10-20"))
-  expect assess(enrollment, departure("10-25", "09-30", confirmed: [("Drawing", "09-30")])).standing
-    == :between_modules(NextModule { course: "Drawing", return_by: date("11-01") })
-
-  _ = enrollment.courses.remove(1)
-  expect assess(enrollment, departure("10-02", "09-30", ["10-01"])).standing == :finished
 }
