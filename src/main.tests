@@ -285,6 +285,16 @@ test "a course that's all in a long break is refused, and not refunded" with sce
   })
 }
 
+test "an attendance that's mistyped a year early is refused, and not refunded" with scenarios {
+  input = example_on("11-16", "11-11").replace("2026-11-11", "2025-11-11")
+  with_tool(() => {
+    expect run_command("", input: input) == CommandResult {
+      exit_code: 1,
+      stderr: "tuition: the last attendance on 2025-11-11 is before any course begins\n",
+    }
+  })
+}
+
 test "a missing file or a wrong option exits with 2" with scenarios {
   with_tool(() => {
     expect run_command("x")
