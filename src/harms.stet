@@ -139,6 +139,17 @@ pub proof fn leaving_before_classes_costs_nothing(enrollment: Enrollment, depart
   }
 }
 
+// But a student who has attended is never refunded as one who left before any course began.
+pub proof fn attending_is_never_leaving_before_classes(
+  enrollment: Enrollment,
+  departure: Departure,
+) {
+  require departure.last_attendance is not none
+  claim if assess(enrollment, departure) returns found and found.standing is :withdrew(withdrawal) {
+    any course in enrollment.courses { course.dates.first <= withdrawal.effective_date }
+  }
+}
+
 // A student who never came back from a leave gets at least what they would have by withdrawing
 // during it, however late they tell the school.
 pub proof fn staying_away_after_a_leave_costs_nothing(
