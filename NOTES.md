@@ -18,10 +18,8 @@ student aid (34 CFR 668.22). These choices move money, so the owner should confi
    bursar gives others. The gap runs from the end of the courses that the student had begun.
 5. **Does a confirmation hold for good?** No. It lapses if the module's first day of class passes
    without the student, or if they give notice after confirming.
-8. **Should attendance on an unlikely day be refused?** Today any date up to `as_of` is accepted.
-   One that's mistyped a year early refunds the whole term. One during a leave doesn't end the
-   leave, so a student who came back early isn't charged for those days unless the bursar shortens
-   it.
+8. **Should attendance during a leave be refused?** Today it's accepted, and doesn't end the leave,
+   so a student who came back early isn't charged for those days unless the bursar shortens it.
 10. **Is a course that ended during a leave refunded?** Measured over itself, it stays where it was
     when the leave began, even if the student comes back for another course. It could be all earned.
 11. **Has a student who never came, and never said so, withdrawn?** Their records are refused, as

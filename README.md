@@ -38,7 +38,7 @@ The input is one student's `enrollment` and `departure`, as in
 | `departure` | |
 |-|-|
 | `as_of` | the date of the assessment. No other date in `departure` may be later |
-| `last_attendance`, `notices` | a date, and a list of dates. At least one date is needed |
+| `last_attendance`, `notices` | a date, and a list of dates. At least one date is needed. The attendance can't be before every course, but a notice can |
 | `confirmations` | optional, each like `{"course": "Statistics II", "on": "2026-09-25"}` |
 
 Some cases have to be entered in a certain way:
@@ -94,10 +94,10 @@ These are proved of `assess`, for all records. The claims are in terms of
 [src/rules.stet](src/rules.stet), which states the rules date by date, apart from the code.
 
 - **Sound records get an answer.** `assess` refuses records exactly when two courses share a name, a
-  scale or a confirmed course is unknown, a date in the departure is later than `as_of`, the tuition
-  is too large to add up, there's no course, or a course has no day outside the long breaks. The
-  refusal names a mistake that's really there.
-  It always ends and never panics, provided that memory doesn't run out.
+  scale or a confirmed course is unknown, a date in the departure is later than `as_of`, the last
+  attendance is before every course, the tuition is too large to add up, there's no course, or a
+  course has no day outside the long breaks. The refusal names a mistake that's really there. It
+  always ends and never panics, provided that memory doesn't run out.
 - **The counts** take each date at most once, and no date in a long break. They're exactly the days
   described above, both for the term and beside each course.
 - **The effective date** is the one described above, and later attendance or notices never make it
@@ -130,7 +130,8 @@ For records that are accepted:
   before a leave, during it or on the way back. That takes a course day in no break, on or after the
   leave's first day and, once the leave is over, still to come.
 - If `as_of` is before every course, a withdrawal gets all of a course's tuition back from a scale
-  that starts at 100 percent.
+  that starts at 100 percent. But a student who has attended never withdraws as of a date that's
+  before every course.
 
 The proofs stop at `assess`, and can't say whether the choices in NOTES.md are the owner's.
 - **Checked at run time,** as records are read or built: that dates are real, ranges are in order,

@@ -196,6 +196,10 @@ fn Case.mistakes(self) -> List<Problem> {
     found.push(:course_in_long_break(class.name))
   }
 
+  if @attended is some(day) and not @classes.any(class => class.days.first <= day) {
+    found.push(:early_attendance(date_of(day)))
+  }
+
   found
 }
 
@@ -278,20 +282,25 @@ fn Case.random_steps(self, edit rng: random.Rng, policy: Int) -> List<(Int, Int)
 }
 
 fn random_case(edit rng: random.Rng) -> Case {
-  stopped = rng.below(45)
+  class_count = 1 + rng.below(4)
+  policy_count = 1 + rng.below(3)
+  classes = List.filled_by(class_count, at => Class {
+    name: "course {at}",
+    days: random_stretch(edit rng, 20),
+    cents: if rng.below(8) == 0 { rng.below(4) } else { rng.below(1_000_000) },
+    policy: rng.below(policy_count),
+  })
+
+  // An attendance before the term is refused, so most of the students stop after it has begun.
+  begins = classes.map(class => class.days.first).min() else panic("there's a class")
+  earliest = if rng.below(4) == 0 { 0 } else { begins }
+  stopped = earliest + rng.below(45 - earliest)
   today = stopped + rng.below(15)
   attended: Int? = if rng.below(8) == 0 { none } else { stopped }
   notice_count = if attended is none { 1 + rng.below(2) } else { rng.below(2) * rng.below(3) }
-  class_count = 1 + rng.below(4)
-  policy_count = 1 + rng.below(3)
 
   var case = Case {
-    classes: List.filled_by(class_count, at => Class {
-      name: "course {at}",
-      days: random_stretch(edit rng, 20),
-      cents: if rng.below(8) == 0 { rng.below(4) } else { rng.below(1_000_000) },
-      policy: rng.below(policy_count),
-    }),
+    classes,
     breaks: List.filled_by(rng.below(5), _ => random_stretch(edit rng, 6)),
     leaves: List.filled_by(rng.below(3), _ => random_stretch(edit rng, 15)),
     policies: List.filled_by(policy_count, _ => Policy {
@@ -342,8 +351,12 @@ test "the cases reach every standing, and each matches the model's" {
 
 // Names the rare things in a case that a slip would need in order to show.
 fn Case.rarities(self) -> List<Text> {
-  if @mistakes().first() is some(mistake) {
-    return [if mistake is :no_class_days { "no class days" } else { "all in a long break" }]
+  if not @mistakes().is_empty() {
+    return @mistakes().map(mistake => match mistake {
+      :no_class_days => "no class days"
+      :course_in_long_break(_) => "all in a long break"
+      else => "attended before the term"
+    })
   }
 
   var found = List<Text>()
@@ -410,5 +423,5 @@ test "the cases reach the edges of steps and cents, and the rarer orders of even
     for rarity in Set.of(case.rarities()) { seen.increment(rarity) }
   }
 
-  expect seen.size == 16 and seen.all((_, count) => count >= 10)
+  expect seen.size == 17 and seen.all((_, count) => count >= 10)
 }

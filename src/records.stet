@@ -66,6 +66,7 @@ pub type Problem =
   | unknown_scale(Text)
   | unknown_course(Text)
   | future_date(Date)
+  | early_attendance(Date)
   | tuition_too_large
 
 Problem is Shown {
@@ -77,6 +78,7 @@ Problem is Shown {
       :unknown_scale(name) => "there's no scale named \"{name}\""
       :unknown_course(name) => "a confirmation is for \"{name}\", which isn't one of the courses"
       :future_date(date) => "an attendance, notice or confirmation on {date} is later than as_of"
+      :early_attendance(date) => "the last attendance on {date} is before any course begins"
       :tuition_too_large => "the tuition is too large to add up"
     }
   }
@@ -106,6 +108,13 @@ pub fn check(enrollment: Enrollment, departure: Departure) {
   // A mistyped year here would otherwise take away the whole refund.
   for date in departure.dates() {
     if date > departure.as_of { fail Problem.future_date(date) }
+  }
+
+  // And one here would refund the whole term.
+  if departure.last_attendance is some(attended)
+      and not enrollment.courses.is_empty()
+      and enrollment.courses.all(course => attended < course.dates.first) {
+    fail Problem.early_attendance(attended)
   }
 }
 

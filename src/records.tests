@@ -18,6 +18,17 @@ test "nothing may have happened after it" {
   expect check(two_modules(), late) fails :future_date(day) and day == date("10-01")
 }
 
+test "an attendance can't be before every course, but a notice can" {
+  courses = two_modules().courses
+  enrollment = Enrollment { ..two_modules(), courses: each(courses, courses.reversed()) }
+  check(enrollment, departure("10-01", "09-01", ["01-20"]))
+  check(enrollment, departure("10-01", notices: ["01-20"]))
+
+  early = each("01-20", "08-31")
+  expect check(enrollment, departure("10-01", early, ["09-15"])) fails :early_attendance(day)
+    and day == date(early)
+}
+
 test "a name has to mean exactly one thing" {
   art = course("Art", "09-01", "09-30")
   expect check_courses([art, art]) fails :repeated_course("Art")

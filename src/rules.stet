@@ -30,6 +30,9 @@ pub spec fn has_problem(enrollment: Enrollment, departure: Departure, problem: P
       and (departure.last_attendance == date
         or departure.notices.has(date)
         or any confirmation in departure.confirmations { confirmation.on == date })
+    :early_attendance(date) => departure.last_attendance == date
+      and courses.size > 0
+      and every course in courses { date < course.dates.first }
     :tuition_too_large => courses.sum(course => course.tuition.units) > Int.max_value()
   }
 }
@@ -47,7 +50,10 @@ pub spec fn fit_together(enrollment: Enrollment, departure: Departure) -> Bool {
         and any course in courses { course.name == confirmation.course }
     })
     and (every notice in departure.notices { notice <= departure.as_of })
-    and if departure.last_attendance is some(attended) { attended <= departure.as_of }
+    and if departure.last_attendance is some(attended) {
+      attended <= departure.as_of
+        and (courses.size == 0 or any course in courses { course.dates.first <= attended })
+    }
 }
 
 pub spec fn has_class_day(enrollment: Enrollment, course: Course) -> Bool {

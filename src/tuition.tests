@@ -198,10 +198,7 @@ test "a notice ends a leave, unless the student attended on a later day" {
   expect assess(enrollment, gone).amounts() == "250.00 150.00"
 }
 
-// The rest are today's answers to open questions in NOTES.md.
-test "attendance before the term, or during a leave, is accepted and completes nothing" {
-  expect assess(two_modules(), departure("11-21", "01-20")).amounts() == "1000.00 600.00"
-
+test "attendance during a leave is accepted, and completes nothing" {
   enrollment = Enrollment { ..two_modules(), leaves: [span("09-06", "11-25")] }
   expect assess(enrollment, departure("11-21", "11-20", ["11-20"])).counts() == (5, 60)
 }
