@@ -1,29 +1,7 @@
 # Notes
 
 ## Open questions
-The spec is a short brief. Where it's silent, the program mostly follows the US rule for returning
-student aid (34 CFR 668.22). These choices move money, so the owner should confirm them.
-
-1. **Is a short module refunded by how much of the term had passed, or of the module?** The spec
-   says the term, so that's the default. It can refund part of a module that's over, and keep part
-   of one that hadn't begun. A scale can ask to be measured over each course's own dates instead.
-2. **Which date is effective?** The first notice or the last attendance, whichever is later. With no
-   notice it's the last attendance, so a student who just stops coming can get more back than one
-   who stops on the same day and gives notice a week later. Question 3 has the one exception.
-3. **Does leave that the student never came back from shorten the term?** No. Otherwise a student
-   whose leave ran to the end of term would have "completed" all of it, and get nothing back. So
-   a notice that's given after such a leave is dated back to its last day. The US rule goes back to
-   its first day, which gives the same refund.
-4. **How long is a long break, and how long is the allowed gap?** Five days and 45 days, unless the
-   bursar gives others. The gap runs from the end of the courses that the student had begun.
-5. **Does a confirmation hold for good?** No. It lapses if the module's first day of class passes
-   without the student, or if they give notice after confirming.
-8. **Should attendance during a leave be refused?** Today it's accepted, and doesn't end the leave,
-   so a student who came back early isn't charged for those days unless the bursar shortens it.
-10. **Is a course that ended during a leave refunded?** Measured over itself, it stays where it was
-    when the leave began, even if the student comes back for another course. It could be all earned.
-11. **Has a student who never came, and never said so, withdrawn?** Their records are refused, as
-    they have no date to go by. They could get the refund for leaving before the term.
+None.
 
 ## Rules that must always hold
 1. A date counts once, however many courses cover it.
@@ -43,6 +21,23 @@ student aid (34 CFR 668.22). These choices move money, so the owner should confi
     they're due back.
 
 ## Other rules
+The spec is a short brief. Where it's silent, the program mostly follows the US rule for returning
+student aid (34 CFR 668.22). The owner has settled these choices:
+- A short module is refunded by how much of the term had passed, unless its scale is measured over
+  the course. So part of a module that's over can be refunded, and part of one that hadn't begun kept.
+- With no notice, the last attendance is effective. So a student who just stops coming can get more
+  back than one who stops on the same day and gives notice a week later.
+- A leave that the student never came back from doesn't shorten the term, and a notice that's given
+  after it is dated back to its last day.
+- The allowed gap runs from the end of the courses that the student had begun.
+- A confirmation lapses if the module's first day of class passes without the student, or if they
+  give notice after confirming.
+- Attendance before a leave's last day doesn't end the leave, and its days aren't charged.
+- A course that ended during a leave, if it's measured over itself, stays where it was when the
+  leave began, even if the student comes back for another course.
+- Records with neither an attendance nor a notice are refused.
+
+And in the smaller cases:
 - A confirmation given on the same day as a notice stands.
 - If a module begins in a break or a leave, the student is due on the term's next day of class.
 - A student who never attended is taken to have stopped on the day of their first notice.

@@ -44,6 +44,9 @@ The input is one student's `enrollment` and `departure`, as in
 Some cases have to be entered in a certain way:
 - **A course that's wholly inside a long break,** such as a winter session, is refused, since none
   of its days could count. Shorten the break, or assess that session as its own term.
+- **For a student who came back early from a leave,** shorten the leave. Otherwise the days that
+  they attended during it aren't charged.
+- **For a student who never came,** enter a notice that's dated before the first class.
 
 ## How it decides
 - **Days.** Each calendar day that any course covers counts once, weekends included. Breaks that
@@ -69,7 +72,7 @@ Some cases have to be entered in a certain way:
   through 0. Half a cent goes to the student. A scale that rises is refused.
 - **A drop** is the first effective date that gets a lower refund. Past and future ones are listed.
 
-[NOTES.md](NOTES.md) has the choices that the owner should confirm.
+[NOTES.md](NOTES.md) has the rules that must always hold, and the finer points.
 
 ## The library
 Call `assess` in src/tuition.stet, with the records that src/records.stet describes. It's imported
@@ -133,7 +136,7 @@ For records that are accepted:
   that starts at 100 percent. But a student who has attended never withdraws as of a date that's
   before every course.
 
-The proofs stop at `assess`, and can't say whether the choices in NOTES.md are the owner's.
+The proofs stop at `assess`.
 - **Checked at run time,** as records are read or built: that dates are real, ranges are in order,
   names aren't blank, numbers are in range, a scale doesn't rise, and a departure has an attendance
   or a notice.
