@@ -130,8 +130,8 @@ For records that are accepted:
   and nobody with a class still to come is due back during a break.
 - A student who has withdrawn gets the very same assessment on any later `as_of`.
 - A student who has given no notice and missed no class since they last attended isn't withdrawn
-  before a leave, during it or on the way back. That takes a course day in no break, on or after the
-  leave's first day and, once the leave is over, still to come.
+  on the way to a leave that begins by the last class day, or during it. Nor are they afterward,
+  while they have a class day still to come.
 - If `as_of` is before every course, a withdrawal gets all of a course's tuition back from a scale
   that starts at 100 percent. But a student who has attended never withdraws as of a date that's
   before every course.

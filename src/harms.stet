@@ -325,33 +325,38 @@ pub proof fn going_on_leave_is_not_withdrawing(
   require enrollment.leaves.has(leave), attended < leave.last
   require misses_nothing(enrollment, attended.day_number(), leave.run().first)
   require misses_nothing(enrollment, leave.run().last, departure.as_of.day_number())
-  require is_open(enrollment, class), leave.run().first <= class
-  require any course in enrollment.courses { course.dates.run().has(class) }
+  require has_class_on(enrollment, class), leave.run().first <= class
   require departure.as_of <= leave.last or departure.as_of.day_number() <= class
   claim if assess(enrollment, departure) returns found { found.standing is not :withdrew(_) }
 
-  // They weren't expected on any day so far, or on any up to the end of the leave.
-  meeting_days_have_class(enrollment)
-  stopped = standing.stopped_day(departure)
-  prove every day in stopped + 1..max(departure.as_of.day_number(), leave.run().last) {
-    not rules.is_expected_in_class(enrollment, day)
-  }
+  if rules.have_class_days(enrollment) {
+    // They weren't expected on any day so far, or on any up to the end of the leave.
+    meeting_days_have_class(enrollment)
+    stopped = standing.stopped_day(departure)
+    prove every day in stopped + 1..max(departure.as_of.day_number(), leave.run().last) {
+      not rules.is_expected_in_class(enrollment, day)
+    }
 
-  prove rules.is_meeting_day(enrollment, class)
-  standing.on_leave_until_a_class_is_missed(enrollment, departure, leave.run(), class)
+    standing.on_leave_until_a_class_is_missed(enrollment, departure, leave.run(), class)
+  }
 }
 
 proof fn meeting_days_have_class(enrollment: Enrollment) {
+  require rules.have_class_days(enrollment)
   claim every day: Day {
-    if rules.is_meeting_day(enrollment, day) { has_class_on(enrollment, day) }
-  }
-
-  claim every day: Day {
-    if is_open(enrollment, day) and has_class_on(enrollment, day) {
-      rules.is_meeting_day(enrollment, day)
-    }
+    rules.is_meeting_day(enrollment, day) == has_class_on(enrollment, day)
   }
 
   breaks = enrollment.breaks.map(span => span.run())
   prove every day: Int { is_open(enrollment, day) == not spans.covers(breaks, day) }
+
+  // A course that's all in breaks is in just one, and that has to be short.
+  prove every course in enrollment.courses, day: Day {
+    run = course.dates.run()
+    if run.has(day) and spans.covers_all(breaks, run.first, run.last) {
+      not rules.is_in_long_break(enrollment, day)
+    }
+  } by {
+    spans.long_run_takes_in(breaks, enrollment.long_break_days, course.dates.run(), day)
+  }
 }

@@ -138,3 +138,24 @@ pub proof fn merged_runs_are_whole(runs: [Run], merged: [Run], whole: Run) {
     prove not covers(runs, whole.first)
   }
 }
+
+// If one day of a run that's covered is in a long run, they all are.
+pub proof fn long_run_takes_in(runs: [Run], length: Length, inner: Run, day: Day) {
+  claim if inner.has(day)
+      and covers_all(runs, inner.first, inner.last)
+      and in_long_run(runs, length, day) {
+    every other in inner.first..=inner.last { in_long_run(runs, length, other) }
+  }
+
+  merged = merge(runs)
+  prove every other: Day {
+    in_long_run(runs, length, other)
+      == any run in merged { run.has(other) and run.length() >= length }
+  } by {
+    long_run_is_one_run(runs, merged, length, other)
+  }
+
+  if merged.first_where(run => run.has(day)) is some(run) {
+    prove not covers(merged, run.first - 1) and not covers(merged, run.last + 1)
+  }
+}
