@@ -142,7 +142,7 @@ The proofs stop at `assess`.
   or a notice.
 - **Only tested, by examples:** that those checks let good values through, reading JSON and its
   defaults, the report, the JSON output, the messages and the exit codes. test/large.sh runs the
-  longest term and 10,000 courses.
+  longest term, 10,000 courses and 2,000 leaves.
 - **Tested as well as proved:** whole assessments are compared with a separate day-by-day model. Its
   cases have several scales, steps that end within a hundredth of a percent of a day's progress, and
   courses that are confirmed more than once.

@@ -1,5 +1,5 @@
 #!/bin/sh
-# Runs the built program on the longest term that dates allow, and on one with very many courses.
+# Runs the built program on the longest term that dates allow, and on very many courses and leaves.
 set -eu
 
 scales='"scales": {"s": {"steps": [{"through_percent": 50, "refund_percent": 50}]}}'
@@ -28,3 +28,15 @@ END
 expect_line 'Days completed: 31 of 365 scheduled'
 expect_line 'Refund due: 10000.00'
 test "$(grep -c ' 0.00 on 2026-07-02$' out)" = 10000
+
+# There's a leave from January 2 to the end of each of 2,000 years. With New Year's Day in a break
+# from 2007 on, the student misses only six days, and reaches every leave.
+leaves=$(seq 2000 3999 | sed 's/.*/{"first": "&-01-02", "last": "&-12-31"}/' | paste -sd, -)
+breaks=$(seq 2007 3999 | sed 's/.*/{"first": "&-01-01", "last": "&-01-01"}/' | paste -sd, -)
+"$PROGRAM" > out <<END
+{"enrollment": {$scales, "leaves": [$leaves], "breaks": [$breaks],
+  "courses": [{"name": "All", "dates": {"first": "2000-01-01", "last": "4000-12-31"},
+    "tuition": 1, "scale": "s"}]},
+ "departure": {"as_of": "2000-01-01", "last_attendance": "2000-01-01"}}
+END
+expect_line 'Not withdrawn: on leave, and due back by 4000-01-01'
