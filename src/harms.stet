@@ -329,7 +329,7 @@ pub proof fn going_on_leave_is_not_withdrawing(
   require departure.as_of <= leave.last or departure.as_of.day_number() <= class
   claim if assess(enrollment, departure) returns found { found.standing is not :withdrew(_) }
 
-  if rules.have_class_days(enrollment) {
+  if rules.fit_the_term(enrollment, departure) {
     // They weren't expected on any day so far, or on any up to the end of the leave.
     meeting_days_have_class(enrollment)
     stopped = standing.stopped_day(departure)
@@ -342,7 +342,7 @@ pub proof fn going_on_leave_is_not_withdrawing(
 }
 
 proof fn meeting_days_have_class(enrollment: Enrollment) {
-  require rules.have_class_days(enrollment)
+  require every course in enrollment.courses { rules.has_class_day(enrollment, course) }
   claim every day: Day {
     rules.is_meeting_day(enrollment, day) == has_class_on(enrollment, day)
   }

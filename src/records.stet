@@ -109,32 +109,31 @@ pub fn check(enrollment: Enrollment, departure: Departure) {
   for date in departure.dates() {
     if date > departure.as_of { fail Problem.future_date(date) }
   }
-
-  // And one here would refund the whole term.
-  if departure.last_attendance is some(attended)
-      and not enrollment.courses.is_empty()
-      and enrollment.courses.all(course => attended < course.dates.first) {
-    fail Problem.early_attendance(attended)
-  }
 }
 
-// A course with no day that counts could never be earned, even if it was taken.
-pub fn check_class_days(enrollment: Enrollment, term: Calendar) {
+// Checks the courses and the last attendance against the term's calendar.
+pub fn check_term(enrollment: Enrollment, departure: Departure, term: Calendar) {
   proved require term == enrollment.calendar_of(enrollment.courses)
-  claim succeeds == rules.have_class_days(enrollment)
-  claim if fails Problem(problem) {
-    every departure: Departure { rules.has_problem(enrollment, departure, problem) }
-  }
+  claim succeeds == rules.fit_the_term(enrollment, departure)
+  claim if fails Problem(problem) { rules.has_problem(enrollment, departure, problem) }
 
   prove every course in enrollment.courses {
     term.has_class_during(course.dates.run()) == rules.has_class_day(enrollment, course)
   }
 
   if term.class_days.is_empty() { fail Problem.no_class_days }
+
+  // A course with no day that counts could never be earned, even if it was taken.
   for course in enrollment.courses {
     if not term.has_class_during(course.dates.run()) {
       fail Problem.course_in_long_break(course.name)
     }
+  }
+
+  // A mistyped year here would otherwise refund the whole term.
+  if departure.last_attendance is some(attended)
+      and enrollment.courses.all(course => attended < course.dates.first) {
+    fail Problem.early_attendance(attended)
   }
 }
 

@@ -21,12 +21,13 @@ test "nothing may have happened after it" {
 test "an attendance can't be before every course, but a notice can" {
   courses = two_modules().courses
   enrollment = Enrollment { ..two_modules(), courses: each(courses, courses.reversed()) }
-  check(enrollment, departure("10-01", "09-01", ["01-20"]))
-  check(enrollment, departure("10-01", notices: ["01-20"]))
+  term = enrollment.calendar_of(enrollment.courses)
+  check_term(enrollment, departure("10-01", "09-01", ["01-20"]), term)
+  check_term(enrollment, departure("10-01", notices: ["01-20"]), term)
 
   early = each("01-20", "08-31")
-  expect check(enrollment, departure("10-01", early, ["09-15"])) fails :early_attendance(day)
-    and day == date(early)
+  student = departure("10-01", early, ["09-15"])
+  expect check_term(enrollment, student, term) fails :early_attendance(day) and day == date(early)
 }
 
 test "a name has to mean exactly one thing" {

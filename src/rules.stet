@@ -37,7 +37,7 @@ pub spec fn has_problem(enrollment: Enrollment, departure: Departure, problem: P
   }
 }
 
-// The records have none of those mistakes, leaving aside those about class days.
+// The records have none of those mistakes, leaving aside those of `fit_the_term`.
 pub spec fn fit_together(enrollment: Enrollment, departure: Departure) -> Bool {
   courses = enrollment.courses
   (every later in 0..courses.size, earlier in 0..later {
@@ -50,10 +50,7 @@ pub spec fn fit_together(enrollment: Enrollment, departure: Departure) -> Bool {
         and any course in courses { course.name == confirmation.course }
     })
     and (every notice in departure.notices { notice <= departure.as_of })
-    and if departure.last_attendance is some(attended) {
-      attended <= departure.as_of
-        and (courses.size == 0 or any course in courses { course.dates.first <= attended })
-    }
+    and if departure.last_attendance is some(attended) { attended <= departure.as_of }
 }
 
 pub spec fn has_class_day(enrollment: Enrollment, course: Course) -> Bool {
@@ -63,14 +60,18 @@ pub spec fn has_class_day(enrollment: Enrollment, course: Course) -> Bool {
   }
 }
 
-// There's a course, and each one has a day outside the long breaks.
-pub spec fn have_class_days(enrollment: Enrollment) -> Bool {
+// There's a course, each one has a day outside the long breaks, and one had begun by any
+// attendance.
+pub spec fn fit_the_term(enrollment: Enrollment, departure: Departure) -> Bool {
   enrollment.courses.size > 0
-    and every course in enrollment.courses { has_class_day(enrollment, course) }
+    and (every course in enrollment.courses { has_class_day(enrollment, course) })
+    and if departure.last_attendance is some(attended) {
+      any course in enrollment.courses { course.dates.first <= attended }
+    }
 }
 
 pub spec fn are_sound(enrollment: Enrollment, departure: Departure) -> Bool {
-  fit_together(enrollment, departure) and have_class_days(enrollment)
+  fit_together(enrollment, departure) and fit_the_term(enrollment, departure)
 }
 
 pub spec fn is_in_long_break(enrollment: Enrollment, day: Int) -> Bool {

@@ -75,7 +75,7 @@ pub fn assess(enrollment: Enrollment, departure: Departure) -> Assessment {
 
   records.check(enrollment, departure)
   term = enrollment.calendar_of(enrollment.courses)
-  records.check_class_days(enrollment, term)
+  records.check_term(enrollment, departure, term)
 
   effective = standing.effective_day(enrollment, departure)
   proof counts_are_of_dates(enrollment, enrollment.courses, term, effective)

@@ -139,7 +139,7 @@ test "a term with no class days is refused" {
     Enrollment { ..two_modules(), courses: [] },
     Enrollment { ..two_modules(), breaks: [span("01-01", "12-31")] },
   )
-  expect assess(empty, departure("09-20", "09-20")) fails Problem.no_class_days
+  expect assess(empty, departure("09-20", each("09-20", "01-20"))) fails Problem.no_class_days
 }
 
 test "a leave that begins long after a withdrawal changes nothing" {
