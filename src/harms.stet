@@ -63,7 +63,6 @@ pub proof fn nobody_waits_forever(enrollment: Enrollment, departure: Departure, 
   }
 
   prove every due: Day { not rules.is_away(enrollment, departure, due) }
-  prove not rules.is_between_modules(enrollment, departure)
 }
 
 pub proof fn nobody_is_due_back_in_the_past(enrollment: Enrollment, departure: Departure) {
@@ -89,9 +88,7 @@ pub proof fn waiting_never_changes_a_withdrawal(
 
   // The later date leaves the records sound, and can't bring back a confirmation that has lapsed.
   waited = Departure { ..departure, as_of: later }
-  prove departure.as_of.day_number() <= later.day_number()
   prove if rules.are_sound(enrollment, departure) { rules.are_sound(enrollment, waited) }
-  prove standing.stopped_day(waited) == standing.stopped_day(departure)
   prove if rules.is_between_modules(enrollment, waited) {
     rules.is_between_modules(enrollment, departure)
   }

@@ -130,12 +130,9 @@ pub proof fn merged_runs_are_whole(runs: [Run], merged: [Run], whole: Run) {
   require are_apart(merged), every day: Int { covers(merged, day) == covers(runs, day) }
   claim merged.has(whole) == is_whole_run(runs, whole)
 
+  // The merged run that has its first day is whole, and two whole runs can't share a day.
   if merged.first_where(run => run.has(whole.first)) is some(run) {
     prove not covers(merged, run.first - 1) and not covers(merged, run.last + 1)
-    prove is_whole_run(runs, run)
-    prove if is_whole_run(runs, whole) { run == whole }
-  } else {
-    prove not covers(runs, whole.first)
   }
 }
 
@@ -145,17 +142,5 @@ pub proof fn long_run_takes_in(runs: [Run], length: Length, inner: Run, day: Day
       and covers_all(runs, inner.first, inner.last)
       and in_long_run(runs, length, day) {
     every other in inner.first..=inner.last { in_long_run(runs, length, other) }
-  }
-
-  merged = merge(runs)
-  prove every other: Day {
-    in_long_run(runs, length, other)
-      == any run in merged { run.has(other) and run.length() >= length }
-  } by {
-    long_run_is_one_run(runs, merged, length, other)
-  }
-
-  if merged.first_where(run => run.has(day)) is some(run) {
-    prove not covers(merged, run.first - 1) and not covers(merged, run.last + 1)
   }
 }

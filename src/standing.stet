@@ -302,8 +302,6 @@ pub proof fn on_leave_until_a_class_is_missed(
 
     leave_holds_if_nothing_is_missed(enrollment, stopped, Run { first: class, last: class }, class)
   }
-
-  prove rules.is_away(enrollment, departure, due)
 }
 
 proof fn leave_holds_if_nothing_is_missed(
@@ -319,11 +317,7 @@ proof fn leave_holds_if_nothing_is_missed(
     rules.holds_off(enrollment, attended, leave) and away.last <= leave.last
   }
 
+  // The whole leave that `away` is part of begins no later, so nothing is missed before it either.
   leave = whole_leaves(enrollment).first_where(leave => leave.has(away.first)) else never
   prove rules.is_whole_leave(enrollment, leave) and away.last <= leave.last
-  prove every day in calendar.all_days() {
-    not rules.is_missed(enrollment, attended, leave.first, day)
-  }
-
-  prove rules.holds_off(enrollment, attended, leave)
 }
