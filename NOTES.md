@@ -24,15 +24,17 @@ None.
 The spec is a short brief. Where it's silent, the program mostly follows the US rule for returning
 student aid (34 CFR 668.22). The owner has settled these choices:
 - A short module is refunded by how much of the term had passed, unless its scale is measured over
-  the course. So part of a module that's over can be refunded, and part of one that hadn't begun kept.
-- With no notice, the last attendance is effective. So a student who just stops coming can get more
-  back than one who stops on the same day and gives notice a week later.
+  the course. So part of a module that's over can be refunded, and part of one that hadn't begun
+  can be kept.
+- The first notice or the last attendance is effective, whichever is later. So a student who just
+  stops coming can get more back than one who stops on the same day and gives notice a week later.
 - A leave that the student never came back from doesn't shorten the term, and a notice that's given
   after it is dated back to its last day.
-- The allowed gap runs from the end of the courses that the student had begun.
+- A break is long from five days, and the allowed gap is 45, unless the bursar gives others. The gap
+  runs from the end of the courses that the student had begun.
 - A confirmation lapses if the module's first day of class passes without the student, or if they
   give notice after confirming.
-- Attendance before a leave's last day doesn't end the leave, and its days aren't charged.
+- Attending during a leave is accepted. It doesn't shorten the leave, so those days aren't charged.
 - A course that ended during a leave, if it's measured over itself, stays where it was when the
   leave began, even if the student comes back for another course.
 - Records with neither an attendance nor a notice are refused.
