@@ -1,7 +1,8 @@
 # Notes
 
 ## Open questions
-None.
+1. When half of all grants ends in half a cent, is it that half which rounds up, or the repayment
+   that's left? The program rounds the half up, so the student repays a cent less.
 
 ## Rules that must always hold
 1. A date counts once, however many courses cover it.
@@ -19,6 +20,10 @@ None.
     assessed on any later date.
 13. A student who gave no notice, and missed no class before going on leave, isn't withdrawn before
     they're due back.
+14. A student never loses aid that they earned.
+15. No award gives back more than it disbursed, or pays late more than is pending.
+16. For a student who attended, leaving later never earns less aid, or makes the school return more.
+17. An account never changes the standing, the days or any course's refund.
 
 ## Other rules
 The spec is a short brief. Where it's silent, the program mostly follows the US rule for returning
@@ -49,3 +54,13 @@ And in the smaller cases:
 - The days missed before a leave add up from the last attendance, across any earlier leaves. A
   weekend that's in no break is missed like any other day.
 - If no class is left after a leave, the student is on leave through its last day, then withdrawn.
+
+In settling an account:
+- Amounts are too large to add up if the tuition and every amount in the account, whichever way it
+  goes, come to more than 92233720368547758.07. A mistake in the other records is named first.
+- A student never attended if there's no `last_attendance`. If their notice came after classes
+  began, days are still completed, so fees are kept and tuition is earned while all aid goes back.
+- The limit on the school's return counts the fees even when they aren't kept.
+- A grant's repayment that's forgiven doesn't move to another award.
+- An empty account, `{}`, is settled like any other. A null one is no account.
+- Awards' names are compared exactly, as courses' are.
