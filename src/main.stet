@@ -3,7 +3,7 @@ import cli
 import io
 import json { Json }
 import system
-import ./records { Departure, Enrollment }
+import ./records { Account, Departure, Enrollment }
 import ./report
 import ./tuition
 
@@ -15,12 +15,12 @@ data Options {
 
 Options is cli.Cli { file as "FILE", as_json as "--json" }
 
-data Request is Json { enrollment: Enrollment, departure: Departure }
+data Request is Json { enrollment: Enrollment, departure: Departure, account: Account? }
 
 fn answer(input: [u8], as_json: Bool) -> Text {
   // A misspelled "leaves" would change the refund, so an unknown name is refused.
   request = json.decode_strict<Request>(input)
-  assessment = tuition.assess(request.enrollment, request.departure)
+  assessment = tuition.assess(request.enrollment, request.departure, request.account)
   if as_json { json.pretty(json.encode(assessment)) + "\n" } else { report.text(assessment) }
 }
 

@@ -295,6 +295,55 @@ test "an attendance that's mistyped a year early is refused, and not refunded" w
   })
 }
 
+fn with_account(input: Str, account: Str) -> Text {
+  input.replace(`"departure"`, "\"account\": {account}, \"departure\"")
+}
+
+// The example's student when they're on leave, between modules and finished.
+fn not_withdrawn() -> List<Text> {
+  [
+    example_on("09-15", "09-11"),
+    example.replace(`"notices"`, confirmed),
+    example_on("12-14", "12-11"),
+  ]
+}
+
+test "a mistake in an account is refused, whatever the standing" with scenarios {
+  pell = `{"name": "Pell", "kind": "grant", "disbursed": 1849}`
+  again = `{"name": "Pell", "kind": "grant", "pending": 1849}`
+  mistakes: List<(Text, Text)> = [
+    ("\{\"aid\": [{pell}, {again}]}", `two awards are named "Pell"`),
+    (`{"aid": [{"name": " ", "kind": "loan"}]}`, `aid[0].name": can't be blank`),
+    (`{"aid": [{"name": "Job", "kind": "wage"}]}`, `aid[0].kind": must be`),
+    (`{"aid": [{"name": "Pell"}]}`, "kind"),
+    (`{"fees": 92233720368547758.07}`, "the account's amounts are too large to add up"),
+    (`{"paid": -1}`, `paid": can't be negative`),
+    (`{"paid_out": 0.005}`, "must have at most 2 digits after the point"),
+    (`{"fee": 1}`, "fee isn't allowed here"),
+  ]
+
+  with_tool(() => {
+    for input in not_withdrawn() + [example] {
+      for (account, message) in mistakes {
+        result = run_command("", input: with_account(input, account))
+        expect result.exit_code == 1 and result.stdout == ""
+        expect result.stderr.contains(message)
+      }
+    }
+  })
+}
+
+test "an account changes nothing for a student who hasn't withdrawn" with scenarios {
+  account = `{"fees": 150, "aid": [{"name": "Pell", "kind": "grant", "disbursed": 1849}]}`
+  args = each("", "--json")
+  with_tool(() => {
+    for input in not_withdrawn() {
+      expect run_command(args, input: with_account(input, account))
+        == CommandResult { stdout: run_command(args, input: input).stdout }
+    }
+  })
+}
+
 test "a missing file or a wrong option exits with 2" with scenarios {
   with_tool(() => {
     expect run_command("x")

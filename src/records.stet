@@ -21,6 +21,9 @@ pub data Enrollment {
   allowed_gap_days: Gap = 45,   // how soon a confirmed module has to begin
 }
 
+// The full tuition, before any refund.
+pub fn Enrollment.tuition(self) -> Amount { @courses.sum(course => course.tuition) }
+
 // The calendar of some of the enrollment's courses, with its long breaks and its leaves.
 pub fn Enrollment.calendar_of(self, courses: [Course]) -> Calendar {
   Calendar.new(
@@ -59,6 +62,24 @@ pub data Departure {
   confirmations: List<Confirmation> = [],
 } where last_attendance is not none or notices.size > 0, "needs a last attendance or a notice"
 
+pub type Kind = loan | grant
+
+// Aid from one source.
+pub data Award {
+  name: Name,
+  kind: Kind,
+  disbursed: Amount = 0,  // credited to the account
+  pending: Amount = 0,    // not yet credited
+}
+
+// The student's money with the school, apart from the tuition.
+pub data Account {
+  fees: Amount = 0,      // charges other than tuition
+  paid: Amount = 0,      // payments received
+  paid_out: Amount = 0,  // already handed to the student
+  aid: List<Award> = [],
+}
+
 pub type Problem =
   | no_class_days
   | course_in_long_break(Text)
@@ -68,6 +89,8 @@ pub type Problem =
   | future_date(Date)
   | early_attendance(Date)
   | tuition_too_large
+  | repeated_award(Text)
+  | amounts_too_large
 
 Problem is Shown {
   fn text(self) -> Text {
@@ -80,6 +103,8 @@ Problem is Shown {
       :future_date(date) => "an attendance, notice or confirmation on {date} is later than as_of"
       :early_attendance(date) => "the last attendance on {date} is before any course begins"
       :tuition_too_large => "the tuition is too large to add up"
+      :repeated_award(name) => "two awards are named \"{name}\""
+      :amounts_too_large => "the account's amounts are too large to add up"
     }
   }
 }
@@ -135,6 +160,24 @@ pub fn check_term(enrollment: Enrollment, departure: Departure, term: Calendar) 
       and enrollment.courses.all(course => attended < course.dates.first) {
     fail Problem.early_attendance(attended)
   }
+}
+
+// Every sum in a settlement is part of the total that's checked here, so none can overflow.
+pub fn check_account(enrollment: Enrollment, account: Account) {
+  proved require enrollment.courses.sum(course => course.tuition.units) <= Int.max_value()
+  claim succeeds == rules.is_sound_account(enrollment, account)
+  claim if fails Problem(problem) { rules.has_account_problem(enrollment, account, problem) }
+
+  var names = Set<Text>()
+  var total = plus(plus(plus(enrollment.tuition(), account.fees), account.paid), account.paid_out)
+  for award in account.aid {
+    if not names.add(award.name) { fail Problem.repeated_award(award.name) }
+    total = plus(plus(total, award.disbursed), award.pending)
+  }
+}
+
+fn plus(total: Amount, more: Amount) -> Amount {
+  total.checked_add(more) else fail Problem.amounts_too_large
 }
 
 fn Departure.dates(self) -> List<Date> {

@@ -1,4 +1,4 @@
-import ./samples { course, date, departure, two_modules }
+import ./samples { course, date, departure, grant, loan, two_modules }
 import ./scales { Money }
 
 fn check_courses(courses: List<Course>) {
@@ -44,4 +44,25 @@ test "tuition that can't be added up is refused" {
   largest = course("Art", "09-01", "09-30", Money.units(Int.max_value()))
   check_courses([largest])
   expect check_courses([largest, course("Law", "09-01", "09-30", 0.01)]) fails :tuition_too_large
+}
+
+test "two awards can't share a name, even if their kinds differ" {
+  aid: List<Award> = [grant("Pell", 1), loan("Direct", 1), loan("Pell", 1)]
+  check_account(two_modules(), Account { aid: aid[..2] })
+  expect check_account(two_modules(), Account { aid }) fails :repeated_award("Pell")
+}
+
+test "an account is refused if its amounts can't be added to the tuition" {
+  room = Money.units(Int.max_value()) - 1600
+  full = Account { fees: 1, paid: 1, paid_out: 1, aid: [grant("Pell", room - 4, 1)] }
+  check_account(two_modules(), full)
+
+  over = each(
+    Account { ..full, fees: 1.01 },
+    Account { ..full, paid: 1.01 },
+    Account { ..full, paid_out: 1.01 },
+    Account { ..full, aid: full.aid + [loan("Direct", 0.01)] },
+    Account { ..full, aid: full.aid + [loan("Direct", 0, 0.01)] },
+  )
+  expect check_account(two_modules(), over) fails :amounts_too_large
 }

@@ -3,7 +3,7 @@
 // A slip in code that a rule called would be in the rule too. So these call only std,
 // `Span.run` and `stopped_day`, whose own claims say exactly what they return.
 import ./calendar { all_days }
-import ./records { Course, Departure, Enrollment, Problem }
+import ./records { Account, Course, Departure, Enrollment, Problem }
 import ./scales { Scale }
 import ./spans { Day, Run }
 import ./standing { stopped_day }
@@ -34,7 +34,38 @@ pub spec fn has_problem(enrollment: Enrollment, departure: Departure, problem: P
       and courses.size > 0
       and every course in courses { date < course.dates.first }
     :tuition_too_large => courses.sum(course => course.tuition.units) > Int.max_value()
+    :repeated_award(_) | :amounts_too_large => false  // Only an account can have these.
   }
+}
+
+pub spec fn has_account_problem(
+  enrollment: Enrollment,
+  account: Account,
+  problem: Problem,
+) -> Bool {
+  aid = account.aid
+  match problem {
+    :repeated_award(name) => any later in 0..aid.size, earlier in 0..later {
+      aid[earlier].name == name and aid[later].name == name
+    }
+    :amounts_too_large => all_cents(enrollment, account) > Int.max_value()
+    else => false
+  }
+}
+
+// The tuition and every amount in the account.
+pub spec fn all_cents(enrollment: Enrollment, account: Account) -> Int {
+  enrollment.courses.sum(course => course.tuition.units)
+    + account.fees.units
+    + account.paid.units
+    + account.paid_out.units
+    + account.aid.sum(award => award.disbursed.units + award.pending.units)
+}
+
+pub spec fn is_sound_account(enrollment: Enrollment, account: Account) -> Bool {
+  aid = account.aid
+  (every later in 0..aid.size, earlier in 0..later { aid[earlier].name != aid[later].name })
+    and all_cents(enrollment, account) <= Int.max_value()
 }
 
 // The records have none of those mistakes, leaving aside those of `fit_the_term`.

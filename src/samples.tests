@@ -1,6 +1,6 @@
 // A sample term that the tests share.
 import time { Date }
-import ./records { Confirmation, Course, Departure, Enrollment }
+import ./records { Award, Confirmation, Course, Departure, Enrollment }
 import ./scales { Amount, Scale, Step }
 import ./spans { Span }
 
@@ -46,4 +46,12 @@ pub fn departure(
     notices: notices.map(day => date(day)),
     confirmations: confirmed.map(((name, on)) => Confirmation { course: name, on: date(on) }),
   }
+}
+
+pub fn loan(name: Str, disbursed: Amount, pending: Amount = 0) -> Award {
+  Award { name, kind: :loan, disbursed, pending }
+}
+
+pub fn grant(name: Str, disbursed: Amount, pending: Amount = 0) -> Award {
+  Award { name, kind: :grant, disbursed, pending }
 }

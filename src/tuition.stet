@@ -4,7 +4,7 @@ part guarantees, harms
 import json { Json }
 import time { Date }
 import ./calendar { Calendar }
-import ./records { Course, Departure, Enrollment, Problem }
+import ./records { Account, Course, Departure, Enrollment, Problem }
 import ./refunds { Drop, Schedule }
 import ./rules
 import ./scales { Amount, Scale }
@@ -35,12 +35,21 @@ pub data CourseRefund {
 }
 
 // Fails with a `records.Problem` if the records don't fit together.
-pub fn assess(enrollment: Enrollment, departure: Departure) -> Assessment {
+pub fn assess(
+  enrollment: Enrollment,
+  departure: Departure,
+  account: Account? = none,
+) -> Assessment {
   // Sound records always get an answer, and a refusal names a mistake that's really there.
   claim never panics
   claim terminates
-  claim succeeds == rules.are_sound(enrollment, departure)
-  claim if fails Problem(problem) { rules.has_problem(enrollment, departure, problem) }
+  claim succeeds
+    == (rules.are_sound(enrollment, departure)
+      and if account is some(given) { rules.is_sound_account(enrollment, given) })
+  claim if fails Problem(problem) {
+    rules.has_problem(enrollment, departure, problem)
+      or (account is some(given) and rules.has_account_problem(enrollment, given, problem))
+  }
 
   claim if succeeds {
     left = standing.effective_day(enrollment, departure)
@@ -76,6 +85,7 @@ pub fn assess(enrollment: Enrollment, departure: Departure) -> Assessment {
   records.check(enrollment, departure)
   term = enrollment.calendar_of(enrollment.courses)
   records.check_term(enrollment, departure, term)
+  if account is some(given) { records.check_account(enrollment, given) }
 
   effective = standing.effective_day(enrollment, departure)
   proof counts_are_of_dates(enrollment, enrollment.courses, term, effective)
