@@ -32,6 +32,10 @@ pub fn share_earned(progress: Progress) -> Share {
   if share > last_partial_share { whole } else { share }
 }
 
+pub fn part_of(amount: Amount, share: Share) -> Amount {
+  amount.mul_div(share.units, 1000, :half_up) else never
+}
+
 // The first effective date that earns all of the aid. A leave that lasts to the end of the term can
 // leave none.
 pub fn all_earned_on(term: Calendar) -> Date? {
@@ -40,7 +44,7 @@ pub fn all_earned_on(term: Calendar) -> Date? {
 }
 
 // An amount to share out, in the parts that fall on each kind of award.
-type Split { loans: Amount, grants: Amount }
+pub data Split { loans: Amount, grants: Amount }
 
 // Takes one award's share from its kind's part, which is as much as it has room for.
 fn Split.draw(edit self, kind: Kind, room: Amount) -> Amount {
@@ -56,6 +60,13 @@ fn total_of(awards: [Award], kind: Kind, amount: pure fn(Award) -> Amount) -> Am
 
 // How much more `amount` is than `other`, if it's more.
 fn beyond(amount: Amount, other: Amount) -> Amount { amount - min(amount, other) }
+
+// What was earned beyond the aid disbursed. It comes from the grants first.
+pub fn due_late(awards: [Award], earned: Amount) -> Split {
+  due = beyond(earned, awards.sum(award => award.disbursed))
+  grants_pending = total_of(awards, :grant, award => award.pending)
+  Split { grants: min(due, grants_pending), loans: beyond(due, grants_pending) }
+}
 
 // Sends back what was disbursed beyond the aid `earned`, or pays late what was earned beyond it.
 // The school returns no more than `school_limit`, and the rest falls on the student.
@@ -79,9 +90,7 @@ pub fn settle_awards(awards: [Award], earned: Amount, school_limit: Amount) -> L
     grants: beyond(beyond(by_student, loans_left), half_of_grants),
   }
 
-  due = beyond(earned, loans_disbursed + grants_disbursed)
-  var late = Split { grants: min(due, grants_pending), loans: beyond(due, grants_pending) }
-
+  var late = due_late(awards, earned)
   var settled = List<SettledAward>()
   for award in awards {
     school_returns = returns.draw(award.kind, award.disbursed)

@@ -344,6 +344,58 @@ test "an account changes nothing for a student who hasn't withdrawn" with scenar
   })
 }
 
+// The example with only its full-term course, for a student with other dates.
+fn writing_only(dates: Str = example_dates) -> Text {
+  example.lines()
+    .filter(line => not line.contains("Statistics"))
+    .join("\n")
+    .replace(`"scale": "semester"},`, `"scale": "semester"}`)
+    .replace(example_dates, dates)
+}
+
+test "a settlement is the JSON's last member" with scenarios {
+  account = [
+    `{"fees": 150, "paid": 1950, "aid": [{"name": "Direct loan", "kind": "loan", "pending": 2722},`,
+    `{"name": "Pell", "kind": "grant", "disbursed": 200, "pending": 500}]}`,
+  ].join("")
+  expected = [
+    `{"standing":{"status":"withdrew","effective_date":"2026-09-25","total_refund":900.00,`,
+    `"courses":[{"course":"Writing","days_completed":19,"days_scheduled":87,`,
+    `"refund":900.00,"earned":900.00,"drops":[`,
+    `{"on":"2026-08-31","refund":1620.00},{"on":"2026-09-09","refund":900.00},`,
+    `{"on":"2026-09-28","refund":450.00},{"on":"2026-10-20","refund":0.00}]}]},`,
+    `"days_completed":19,"days_scheduled":87,"settlement":{"percent_earned":21.8,`,
+    `"aid_total":3422.00,"aid_earned":746.00,"all_earned_on":"2026-10-29","awards":[`,
+    `{"name":"Direct loan","disbursed":0.00,"late":46.00,`,
+    `"school_returns":0.00,"student_repays":0.00},`,
+    `{"name":"Pell","disbursed":200.00,"late":500.00,`,
+    `"school_returns":0.00,"student_repays":0.00}],`,
+    `"fees_kept":150.00,"balance":-1600.00}}`,
+  ].join("")
+  with_tool(() => {
+    expect run_command("--json", input: with_account(writing_only(), account))
+      == CommandResult { stdout: json.pretty(expected) + "\n" }
+  })
+}
+
+test "it has every field, even with no awards and no date" with scenarios {
+  input = with_account(writing_only(`"2026-08-28", "notices": ["2026-08-27"]`), "\{}")
+  expected = [
+    `{"percent_earned":0.0,"aid_total":0.00,"aid_earned":0.00,"all_earned_on":null,`,
+    `"awards":[],"fees_kept":0.00,"balance":0.00}`,
+  ].join("")
+  with_tool(() => {
+    output = run_command("--json", input: input).stdout
+    expect output.words().list().join("").ends_with("\"settlement\":{expected}}")
+  })
+}
+
+test "a null account is no account" with scenarios {
+  with_tool(() => {
+    expect run_command("--json", input: with_account(example, "null")) == run_command("in --json")
+  })
+}
+
 test "a missing file or a wrong option exits with 2" with scenarios {
   with_tool(() => {
     expect run_command("x")

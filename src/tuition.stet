@@ -3,6 +3,7 @@ part guarantees, harms
 
 import json { Json }
 import time { Date }
+import ./accounts { Leaving, Settlement }
 import ./calendar { Calendar }
 import ./records { Account, Course, Departure, Enrollment, Problem }
 import ./refunds { Drop, Schedule }
@@ -12,7 +13,12 @@ import ./spans { Day, Run, Span }
 import ./standing
 
 // The counts are the term's. If the student hasn't withdrawn, they're as if they had.
-pub data Assessment { standing: Standing, days_completed: Int, days_scheduled: Int }
+pub data Assessment {
+  standing: Standing,
+  days_completed: Int,
+  days_scheduled: Int,
+  settlement: Settlement? = none,  // only for a withdrawal with an account
+}
 
 // Only a withdrawal has refunds.
 pub type Standing = withdrew(Withdrawal) | between_modules(NextModule) | on_leave(Leave) | finished
@@ -90,10 +96,28 @@ pub fn assess(
   effective = standing.effective_day(enrollment, departure)
   proof counts_are_of_dates(enrollment, enrollment.courses, term, effective)
   progress = term.progress_on(effective)
+  found = standing_of(enrollment, departure, term)
+  settlement = if found is :withdrew(withdrawal) and account is some(given) {
+    some(accounts.settle(given, term, leaving_of(enrollment, departure, withdrawal)))
+  } else {
+    none
+  }
+
   Assessment {
-    standing: standing_of(enrollment, departure, term),
+    standing: found,
     days_completed: progress.completed,
     days_scheduled: progress.scheduled(),
+    settlement,
+  }
+}
+
+fn leaving_of(enrollment: Enrollment, departure: Departure, withdrawal: Withdrawal) -> Leaving {
+  tuition = enrollment.tuition()
+  Leaving {
+    day: withdrawal.effective_date.day_number(),
+    has_attended: departure.last_attendance is not none,
+    tuition,
+    tuition_earned: tuition - withdrawal.total_refund,
   }
 }
 

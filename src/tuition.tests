@@ -1,5 +1,5 @@
-import ./samples { course, date, departure, span, standard_scale, two_modules }
-import ./scales { Scale }
+import ./samples { course, date, departure, grant, loan, span, standard_scale, two_modules }
+import ./scales { Money, Scale }
 
 fn Assessment.withdrawal(self) -> Withdrawal {
   :withdrew(withdrawal) = @standing else panic("the student hasn't withdrawn")
@@ -201,4 +201,55 @@ test "a notice ends a leave, unless the student attended on a later day" {
 test "attendance during a leave is accepted, and completes nothing" {
   enrollment = Enrollment { ..two_modules(), leaves: [span("09-06", "11-25")] }
   expect assess(enrollment, departure("11-21", "11-20", ["11-20"])).counts() == (5, 60)
+}
+
+fn settlement_of(student: Departure, account: Account) -> Settlement {
+  assess(two_modules(), student, account).settlement else panic("the student has withdrawn")
+}
+
+fn aided() -> Account {
+  Account {
+    fees: 100,
+    paid: 30,
+    paid_out: 7,
+    aid: [grant("Pell", 2000), loan("Direct", 1000, 1000)],
+  }
+}
+
+test "the school returns no more than the unearned share of full tuition and fees" {
+  settled = settlement_of(departure("09-20", "09-15"), aided())
+  expect settled.percent_earned == 25 and settled.aid_total == 4000 and settled.aid_earned == 1000
+  expect settled.awards.map(award => "{award.school_returns}") == ["275.00", "1000.00"]
+  expect settled.all_earned_on == date("11-07") and settled.fees_kept == 100
+  expect settled.balance == 800 + 100 + 7 + 1275 - 30 - 3000
+}
+
+test "a late grant is in the balance, but a late loan isn't" {
+  account = Account { aid: [loan("Direct", 0, 1000), grant("Pell", 0, 300)] }
+  settled = settlement_of(departure("11-20", "11-20"), account)
+  expect settled.awards.map(award => "{award.late}") == ["1000.00", "300.00"]
+  expect settled.balance == 1600 - 300
+}
+
+test "a student who never attended earns no aid, however late their notice" {
+  settled = settlement_of(departure("11-20", notices: ["11-20"]), aided())
+  expect settled.percent_earned == 0 and settled.aid_earned == 0 and settled.all_earned_on is none
+  expect settled.awards.all(award => award.school_returns == award.disbursed)
+  expect settled.fees_kept == 100 and settled.balance == 1600 + 100 + 7 - 30
+}
+
+test "fees aren't kept from a student who attended but completed no day" {
+  enrollment = Enrollment { ..two_modules(), leaves: [span("09-01", "09-10")] }
+  settled = assess(enrollment, departure("09-05", "09-02", ["09-02"]), aided()).settlement
+    else panic("the student has withdrawn")
+  expect settled.fees_kept == 0 and settled.balance == 7 + 1700 - 30 - 3000
+}
+
+test "the largest amounts that can be added up are settled" {
+  room = Money.units(Int.max_value()) - 1600
+  student = departure("09-20", "09-15")
+  expect settlement_of(student, Account { paid: room }).balance == 800 - room
+  expect settlement_of(student, Account { fees: room }).balance == 800 + room
+  expect settlement_of(student, Account { aid: [grant("Pell", room)] }).aid_earned
+    == 23058430092136539.52
 }
