@@ -1,7 +1,9 @@
 // Compares the library with a slow model that walks through the dates, and calls none of its code.
 import random
 import time { Date }
-import ./records { Confirmation, Course, Departure, Enrollment, Problem }
+import ./accounts { Settlement }
+import ./aid { SettledAward, Tenths }
+import ./records { Account, Award, Confirmation, Course, Departure, Enrollment, Problem }
 import ./refunds { Drop }
 import ./scales { Hundredths, Money, Scale, Step }
 import ./spans { Span }
@@ -31,6 +33,7 @@ data Case {
   notices: List<Int>,
   confirmations: List<(Text, Int)>,
   today: Int,
+  account: Account? = none,
 }
 
 fn Stretch.has(self, day: Int) -> Bool { @first <= day <= @last }
@@ -187,6 +190,76 @@ fn Case.effective_day(self, latest: Int) -> Int {
   latest
 }
 
+// Halves round up.
+fn rounded(numerator: Int, denominator: Int) -> Int {
+  numerator / denominator + if 2 * (numerator % denominator) >= denominator { 1 } else { 0 }
+}
+
+fn Case.tenths_earned(self, left: Int) -> Int {
+  if @attended is none { return 0 }
+
+  (completed, scheduled) = @counts(@classes, left)
+  tenths = rounded(1000 * completed, scheduled)
+  if tenths > 600 { 1000 } else { tenths }
+}
+
+// Goes through the awards at the positions in `queue`, and gives each as much as it has room for.
+fn hand_out(cents: Int, queue: [Int], room: [Int]) -> List<Int> {
+  var given = List.filled(room.size, 0)
+  for at in queue { given[at] = min(room[at], cents - given.sum()) }
+  given
+}
+
+fn Case.settlement(self, account: Account, left: Int) -> Settlement {
+  positions = List.filled_by(account.aid.size, at => Int(at))
+  loans = positions.filter(at => account.aid[at].kind is :loan)
+  grants = positions.filter(at => account.aid[at].kind is :grant)
+  disbursed = account.aid.map(award => award.disbursed.units)
+  pending = account.aid.map(award => award.pending.units)
+  tuition = @classes.sum(class => class.cents)
+
+  tenths = @tenths_earned(left)
+  total = disbursed.sum() + pending.sum()
+  earned = rounded(total * tenths, 1000)
+  unearned = max(disbursed.sum() - earned, 0)
+  limit = rounded((tuition + account.fees.units) * (1000 - tenths), 1000)
+  returns = if @attended is none {
+    disbursed
+  } else {
+    hand_out(min(unearned, limit), loans + grants, disbursed)
+  }
+
+  room = positions.map(at => disbursed[at] - returns[at])
+  to_loans = hand_out(unearned - returns.sum(), loans, room)
+  half = rounded(grants.sum(at => disbursed[at] + pending[at]), 2)
+  to_grants = hand_out(max(unearned - returns.sum() - to_loans.sum() - half, 0), grants, room)
+  late = hand_out(max(earned - disbursed.sum(), 0), grants + loans, pending)
+
+  fees = if @counts(@classes, left).0 == 0 { 0 } else { account.fees.units }
+  var balance = tuition - @classes.sum(class => @cents_back(class, left))
+  balance += fees + account.paid_out.units + returns.sum()
+  balance -= account.paid.units + disbursed.sum() + grants.sum(at => late[at])
+
+  days = List.filled_by(horizon, day => Int(day))
+  Settlement {
+    percent_earned: Tenths.units(tenths),
+    aid_total: Money.units(total),
+    aid_earned: Money.units(earned),
+    all_earned_on: days.first_where(day => @tenths_earned(day) == 1000).map(day => date_of(day)),
+    awards: positions.map(at => SettledAward {
+      name: account.aid[at].name,
+      disbursed: Money.units(disbursed[at]),
+      late: Money.units(late[at]),
+      school_returns: Money.units(returns[at]),
+      student_repays: Money.units(
+        to_loans[at] + if to_grants[at] > 5000 { to_grants[at] } else { 0 }
+      ),
+    }),
+    fees_kept: Money.units(fees),
+    balance: Money.units(balance),
+  }
+}
+
 // A refusal may name any one of these.
 fn Case.mistakes(self) -> List<Problem> {
   var found = List<Problem>()
@@ -210,7 +283,10 @@ fn Case.expected(self) -> Assessment? {
   stopped = @attended else @notices.min() else panic("there's an attendance or a notice")
   left = @effective_day(max(stopped, @notices.min() else stopped))
   (days_completed, days_scheduled) = @counts(@classes, left)
-  Assessment { standing: @standing(stopped, left), days_completed, days_scheduled }
+  standing = @standing(stopped, left)
+  to_settle = if standing is :withdrew(_) { @account } else { none }
+  settlement = to_settle.map(account => @settlement(account, left))
+  Assessment { standing, days_completed, days_scheduled, settlement }
 }
 
 fn Stretch.span(self) -> Span { Span { first: date_of(@first), last: date_of(@last) } }
@@ -249,7 +325,7 @@ fn Case.actual(self) -> Assessment? {
     confirmations: @confirmations.map(((course, day)) => Confirmation { course, on: date_of(day) }),
   }
 
-  tuition.assess(enrollment, departure) catch problem {
+  tuition.assess(enrollment, departure, @account) catch problem {
     expect @mistakes().has(problem)
     none
   }
@@ -279,6 +355,30 @@ fn Case.random_steps(self, edit rng: random.Rng, policy: Int) -> List<(Int, Int)
   ends.dedup()
   refunds = List.filled_by(ends.size, _ => random_refund(edit rng)).sorted().reversed()
   List.filled_by(ends.size, at => (ends[at], refunds[at]))
+}
+
+// Amounts near 50.00 are where a repayment is forgiven, and large ones outweigh the tuition.
+fn random_amount(edit rng: random.Rng) -> Money {
+  Money.units(match rng.below(4) {
+    0 => 0
+    1 => 4_999 + rng.below(3)
+    2 => rng.below(100_000)
+    else => rng.below(50_000_000)
+  })
+}
+
+fn random_account(edit rng: random.Rng) -> Account {
+  Account {
+    fees: random_amount(edit rng),
+    paid: random_amount(edit rng),
+    paid_out: random_amount(edit rng),
+    aid: List.filled_by(rng.below(10), at => Award {
+      name: "award {at}",
+      kind: if rng.below(2) == 0 { :loan } else { :grant },
+      disbursed: random_amount(edit rng),
+      pending: if rng.below(2) == 0 { 0 } else { random_amount(edit rng) },
+    }),
+  }
 }
 
 fn random_case(edit rng: random.Rng) -> Case {
@@ -315,6 +415,7 @@ fn random_case(edit rng: random.Rng) -> Case {
       ("course {rng.below(class_count)}", rng.below(today + 1))
     }),
     today,
+    account: if rng.below(4) == 0 { none } else { random_account(edit rng) },
   }
 
   for at in 0..policy_count {
@@ -424,4 +525,36 @@ test "the cases reach the edges of steps and cents, and the rarer orders of even
   }
 
   expect seen.size == 17 and seen.all((_, count) => count >= 10)
+}
+
+// The same, for the rare things in a settlement.
+fn Case.settlement_rarities(self) -> List<Text> {
+  account = @account else return []
+  settled = @expected()?.settlement else return []
+
+  var found = List<Text>()
+  if @attended is none and settled.fees_kept > 0 { found.push("never attended, with fees kept") }
+  if @attended is not none and settled.fees_kept < account.fees { found.push("attended no day") }
+  if @attended is not none and settled.all_earned_on is none { found.push("never all earned") }
+  if settled.percent_earned == 60 { found.push("exactly 60 percent") }
+  for at, award in settled.awards {
+    kind = account.aid[at].kind.name
+    if 0 < award.late < account.aid[at].pending { found.push("part of a {kind} is late") }
+    if award.school_returns > 0 and award.student_repays > 0 { found.push("both repay a {kind}") }
+    if award.student_repays == 50.01 { found.push("50.01 of a {kind} is repaid") }
+    if award.student_repays == 50 { found.push("50.00 of a {kind} is repaid") }
+  }
+
+  found
+}
+
+test "the cases reach the edges of a settlement" {
+  var rng = random.new(2), seen = Map<Text, Int>()
+  for _ in 0..5000 {
+    case = random_case(edit rng)
+    expect case.actual() == case.expected()
+    for rarity in Set.of(case.settlement_rarities()) { seen.increment(rarity) }
+  }
+
+  expect seen.size == 11 and seen.all((_, count) => count >= 5)
 }
