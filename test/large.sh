@@ -1,5 +1,6 @@
 #!/bin/sh
-# Runs the built program on the longest term that dates allow, and on very many courses and leaves.
+# Runs the built program on the longest term that dates allow, and on very many courses, leaves
+# and awards.
 set -eu
 
 scales='"scales": {"s": {"steps": [{"through_percent": 50, "refund_percent": 50}]}}'
@@ -40,3 +41,17 @@ breaks=$(seq 2007 3999 | sed 's/.*/{"first": "&-01-01", "last": "&-01-01"}/' | p
  "departure": {"as_of": "2000-01-01", "last_attendance": "2000-01-01"}}
 END
 expect_line 'Not withdrawn: on leave, and due back by 4000-01-01'
+
+# The longest term again, with 100,000 awards and a total that only just fits.
+loans=$(seq 99999 | sed 's/.*/{"name": "&", "kind": "loan", "disbursed": 1}/' | paste -sd, -)
+"$PROGRAM" > out <<END
+{"enrollment": {$scales,
+  "courses": [{"name": "All", "dates": {"first": "0000-01-01", "last": "9999-12-31"},
+    "tuition": 1, "scale": "s"}]},
+ "departure": {"as_of": "9999-12-31", "last_attendance": "4999-12-31"},
+ "account": {"aid": [{"name": "Pell", "kind": "grant", "disbursed": 92233720368447758.07}, $loans]}}
+END
+expect_line 'Aid earned: 50.0%, 46116860184273878.54 of 92233720368547757.07'
+expect_line 'All aid is earned from 6004-12-31'
+expect_line 'School owes the student: 92233720368547755.57'
+test "$(grep -c ' 0.00  *1.00$' out)" = 99998
