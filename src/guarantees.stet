@@ -147,6 +147,36 @@ spec fn is_next_module(next: NextModule, enrollment: Enrollment, departure: Depa
   }
 }
 
+// The account is settled by the term's own days, and the tuition that the withdrawal leaves earned.
+spec fn is_settlement_of(
+  settled: Settlement,
+  account: Account,
+  withdrawal: Withdrawal,
+  enrollment: Enrollment,
+  departure: Departure,
+) -> Bool {
+  left = withdrawal.effective_date.day_number()
+  has_attended = departure.last_attendance is not none
+  tenths = rules.tenths_earned(enrollment, departure, left)
+  completed = rules.days_completed(enrollment, enrollment.courses, left)
+  tuition = enrollment.courses.sum(course => course.tuition.units)
+  accounts.has_amounts(settled, account, has_attended, tenths, tuition)
+    and accounts.has_balance(settled, account, completed, tuition - withdrawal.total_refund.units)
+    and is_first_to_earn_all(settled.all_earned_on, enrollment, departure)
+}
+
+// It's the first date that earns all of the aid, and is none only if no date does.
+spec fn is_first_to_earn_all(first: Date?, enrollment: Enrollment, departure: Departure) -> Bool {
+  (if first is some(date) {
+    rules.tenths_earned(enrollment, departure, date.day_number()) == 1000
+  })
+    and every day: Day {
+      if rules.tenths_earned(enrollment, departure, day) == 1000 {
+        first is some(date) and date.day_number() <= day
+      }
+    }
+}
+
 // Nothing calls this. It's here for its claim, which covers any two withdrawals from one
 // enrollment.
 pub fn leaving_later_never_refunds_more(

@@ -170,7 +170,12 @@ pub fn check_account(enrollment: Enrollment, account: Account) {
 
   var names = Set<Text>()
   var total = plus(plus(plus(enrollment.tuition(), account.fees), account.paid), account.paid_out)
-  for award in account.aid {
+  for at, award in account.aid {
+    invariant total.units + rules.all_aid(account.aid[at..]) == rules.all_cents(enrollment, account)
+    invariant every name: Text {
+      names.has(name) == any done in account.aid[..at] { done.name == name }
+    }
+
     if not names.add(award.name) { fail Problem.repeated_award(award.name) }
     total = plus(plus(total, award.disbursed), award.pending)
   }

@@ -3,7 +3,7 @@
 // A slip in code that a rule called would be in the rule too. So these call only std,
 // `Span.run` and `stopped_day`, whose own claims say exactly what they return.
 import ./calendar { all_days }
-import ./records { Account, Course, Departure, Enrollment, Problem }
+import ./records { Account, Award, Course, Departure, Enrollment, Kind, Problem }
 import ./scales { Scale }
 import ./spans { Day, Run }
 import ./standing { stopped_day }
@@ -59,7 +59,7 @@ pub spec fn all_cents(enrollment: Enrollment, account: Account) -> Int {
     + account.fees.units
     + account.paid.units
     + account.paid_out.units
-    + account.aid.sum(award => award.disbursed.units + award.pending.units)
+    + all_aid(account.aid)
 }
 
 pub spec fn is_sound_account(enrollment: Enrollment, account: Account) -> Bool {
@@ -301,4 +301,89 @@ pub spec fn is_away(enrollment: Enrollment, departure: Departure, due: Int) -> B
 
 pub spec fn is_on_leave(enrollment: Enrollment, departure: Departure) -> Bool {
   any due: Day { is_away(enrollment, departure, due) }
+}
+
+// The share of aid that so many days earn, in tenths of a percent.
+pub spec fn tenths_for(completed: Int, scheduled: Int) -> Int {
+  if scheduled <= 0 { return 0 }
+  rounded = (completed * 2000 + scheduled) / (2 * scheduled)
+  if rounded > 600 { 1000 } else { rounded }
+}
+
+// The share that's earned by a withdrawal that's effective on the day `left`.
+pub spec fn tenths_earned(enrollment: Enrollment, departure: Departure, left: Int) -> Int {
+  if departure.last_attendance is none { return 0 }
+  tenths_for(
+    days_completed(enrollment, enrollment.courses, left),
+    days_scheduled(enrollment, enrollment.courses, left),
+  )
+}
+
+pub spec fn part_of(cents: Int, tenths: Int) -> Int { (cents * tenths + 500) / 1000 }
+
+pub spec fn up_to(cents: Int, limit: Int) -> Int { max(0, min(cents, limit)) }
+
+pub spec fn disbursed(aid: [Award], kind: Kind) -> Int {
+  aid.sum(award => if award.kind == kind { award.disbursed.units } else { 0 })
+}
+
+pub spec fn pending(aid: [Award], kind: Kind) -> Int {
+  aid.sum(award => if award.kind == kind { award.pending.units } else { 0 })
+}
+
+pub spec fn all_disbursed(aid: [Award]) -> Int { disbursed(aid, :loan) + disbursed(aid, :grant) }
+
+pub spec fn all_aid(aid: [Award]) -> Int {
+  all_disbursed(aid) + pending(aid, :loan) + pending(aid, :grant)
+}
+
+// What the school returns in all.
+pub spec fn cents_returned(account: Account, tuition: Int, has_attended: Bool, tenths: Int) -> Int {
+  if not has_attended { return all_disbursed(account.aid) }
+  unearned = all_disbursed(account.aid) - part_of(all_aid(account.aid), tenths)
+  up_to(unearned, part_of(tuition + account.fees.units, 1000 - tenths))
+}
+
+// What the school returns to one kind of award, if it returns `returned` in all.
+pub spec fn returned_to(aid: [Award], kind: Kind, returned: Int) -> Int {
+  ahead = if kind is :grant { disbursed(aid, :loan) } else { 0 }
+  up_to(returned - ahead, disbursed(aid, kind))
+}
+
+// What the student has to repay to one kind of award, before any of it is forgiven.
+pub spec fn owed_to(aid: [Award], kind: Kind, earned: Int, returned: Int) -> Int {
+  rest = all_disbursed(aid) - earned - returned
+  to_loans = up_to(rest, disbursed(aid, :loan) - returned_to(aid, :loan, returned))
+  half_of_grants = (disbursed(aid, :grant) + pending(aid, :grant) + 1) / 2
+  if kind is :loan { to_loans } else { max(0, rest - to_loans - half_of_grants) }
+}
+
+pub spec fn late_from(aid: [Award], kind: Kind, earned: Int) -> Int {
+  ahead = if kind is :loan { pending(aid, :grant) } else { 0 }
+  up_to(earned - all_disbursed(aid) - ahead, pending(aid, kind))
+}
+
+// In these three, an award takes what's left by those of its kind that are listed `before` it.
+pub spec fn school_returns(aid: [Award], before: [Award], award: Award, returned: Int) -> Int {
+  up_to(
+    returned_to(aid, award.kind, returned) - disbursed(before, award.kind),
+    award.disbursed.units,
+  )
+}
+
+pub spec fn student_repays(
+  aid: [Award],
+  before: [Award],
+  award: Award,
+  earned: Int,
+  returned: Int,
+) -> Int {
+  room_before = max(0, disbursed(before, award.kind) - returned_to(aid, award.kind, returned))
+  room = award.disbursed.units - school_returns(aid, before, award, returned)
+  owed = up_to(owed_to(aid, award.kind, earned, returned) - room_before, room)
+  if award.kind is :grant and owed <= 5000 { 0 } else { owed }
+}
+
+pub spec fn due_late(aid: [Award], before: [Award], award: Award, earned: Int) -> Int {
+  up_to(late_from(aid, award.kind, earned) - pending(before, award.kind), award.pending.units)
 }

@@ -4,6 +4,7 @@ part guarantees, harms
 import json { Json }
 import time { Date }
 import ./accounts { Leaving, Settlement }
+import ./aid
 import ./calendar { Calendar }
 import ./records { Account, Course, Departure, Enrollment, Problem }
 import ./refunds { Drop, Schedule }
@@ -88,6 +89,16 @@ pub fn assess(
       }
   }
 
+  // Only a withdrawal with an account is settled.
+  claim if succeeds {
+    (result.settlement is not none) == (result.standing is :withdrew(_) and account is not none)
+  }
+
+  claim if succeeds and result.standing is :withdrew(withdrawal) and account is some(given) {
+    result.settlement is some(settled)
+      and is_settlement_of(settled, given, withdrawal, enrollment, departure)
+  }
+
   records.check(enrollment, departure)
   term = enrollment.calendar_of(enrollment.courses)
   records.check_term(enrollment, departure, term)
@@ -98,7 +109,7 @@ pub fn assess(
   progress = term.progress_on(effective)
   found = standing_of(enrollment, departure, term)
   settlement = if found is :withdrew(withdrawal) and account is some(given) {
-    some(accounts.settle(given, term, leaving_of(enrollment, departure, withdrawal)))
+    some(settlement_for(withdrawal, given, enrollment, departure, term))
   } else {
     none
   }
@@ -111,14 +122,45 @@ pub fn assess(
   }
 }
 
-fn leaving_of(enrollment: Enrollment, departure: Departure, withdrawal: Withdrawal) -> Leaving {
+fn settlement_for(
+  withdrawal: Withdrawal,
+  account: Account,
+  enrollment: Enrollment,
+  departure: Departure,
+  term: Calendar,
+) -> Settlement {
+  proved require term == enrollment.calendar_of(enrollment.courses), term.class_days.size > 0
+  proved require rules.is_sound_account(enrollment, account)
+  proved require withdrawal.total_refund.units
+    <= enrollment.courses.sum(course => course.tuition.units)
+  claim never panics
+  claim is_settlement_of(result, account, withdrawal, enrollment, departure)
+
+  proof counts_are_of_dates(
+    enrollment,
+    enrollment.courses,
+    term,
+    withdrawal.effective_date.day_number(),
+  )
+  prove every day: Day {
+    aid.earns_all(term, day)
+      == (rules.tenths_for(
+        rules.days_completed(enrollment, enrollment.courses, day),
+        rules.days_scheduled(enrollment, enrollment.courses, day),
+      ) == 1000)
+  } by {
+    counts_are_of_dates(enrollment, enrollment.courses, term, day)
+  }
+
   tuition = enrollment.tuition()
-  Leaving {
+  leaving = Leaving {
     day: withdrawal.effective_date.day_number(),
     has_attended: departure.last_attendance is not none,
     tuition,
     tuition_earned: tuition - withdrawal.total_refund,
   }
+
+  accounts.settle(account, term, leaving)
 }
 
 fn standing_of(enrollment: Enrollment, departure: Departure, term: Calendar) -> Standing {
@@ -155,6 +197,7 @@ fn withdrawal_on(day: Day, enrollment: Enrollment, term: Calendar) -> Withdrawal
   claim never panics
   claim result.effective_date.day_number() == day
   claim result.total_refund == result.courses.sum(course => course.refund)
+  claim result.total_refund.units <= enrollment.courses.sum(course => course.tuition.units)
   claim result.courses.size == enrollment.courses.size
   claim every at, course in enrollment.courses { splits_the_tuition(result.courses[at], course) }
 
