@@ -39,6 +39,7 @@ pub spec fn has_amounts(
     and settled.aid_earned.units == earned
     and aid.are_settled(settled.awards, account.aid, earned, returned)
     and settled.awards.sum(award => award.school_returns.units) == returned
+    and settled.awards.sum(award => award.cents_kept()) >= earned
 }
 
 pub spec fn has_balance(

@@ -25,6 +25,11 @@ pub data SettledAward {
   student_repays: Amount,
 }
 
+// What the student has of the award in the end.
+pub spec fn SettledAward.cents_kept(self) -> Int {
+  @disbursed.units + @late.units - @school_returns.units - @student_repays.units
+}
+
 // The share is rounded before it's compared, so 60.04 percent isn't over 60.
 pub fn share_earned(progress: Progress) -> Share {
   proved require progress.scheduled() > 0
@@ -144,6 +149,7 @@ pub fn settle_awards(awards: [Award], earned: Amount, school_limit: Amount) -> L
   claim never panics
   claim are_settled(result, awards, earned.units, returned)
   claim result.sum(award => award.school_returns.units) == returned
+  claim result.sum(award => award.cents_kept()) >= earned.units
 
   disbursed = by_kind(awards, award => award.disbursed)
   pending = by_kind(awards, award => award.pending)
@@ -164,6 +170,7 @@ pub fn settle_awards(awards: [Award], earned: Amount, school_limit: Amount) -> L
   }
 
   var late = due_late(awards, earned)
+  spec to_lose = returns.total().units + repayments.total().units - late.total().units
   var settled = List<SettledAward>()
   for at, award in awards {
     invariant settled.size == at
@@ -186,6 +193,15 @@ pub fn settle_awards(awards: [Award], earned: Amount, school_limit: Amount) -> L
         + returns.grants.units
       == returned
 
+    invariant settled.sum(done => done.cents_kept())
+        + late.cents(:loan)
+        + late.cents(:grant)
+        - returns.cents(:loan)
+        - returns.cents(:grant)
+        - repayments.cents(:loan)
+        - repayments.cents(:grant)
+      >= rules.all_disbursed(awards[..at]) - to_lose
+
     school_returns = returns.draw(award.kind, award.disbursed)
     owed = repayments.draw(award.kind, award.disbursed - school_returns)
     settled.push(SettledAward {
@@ -198,4 +214,52 @@ pub fn settle_awards(awards: [Award], earned: Amount, school_limit: Amount) -> L
   }
 
   settled
+}
+
+pub proof fn going_further_never_earns_less(less: Progress, more: Progress) {
+  require less.is_no_further_than(more)
+  claim rules.tenths_for(less.completed, less.scheduled())
+    <= rules.tenths_for(more.completed, more.scheduled())
+
+  prove less.completed * more.scheduled() <= more.completed * less.scheduled()
+}
+
+pub proof fn awards_stay_within_their_amounts(
+  settled: [SettledAward],
+  awards: [Award],
+  earned: Int,
+  returned: Int,
+) {
+  require are_settled(settled, awards, earned, returned)
+  claim every at, award in awards {
+    settled[at].school_returns.units + settled[at].student_repays.units <= award.disbursed.units
+      and settled[at].late <= award.pending
+  }
+}
+
+pub proof fn returning_everything_leaves_nothing(settled: [SettledAward], awards: [Award]) {
+  require are_settled(settled, awards, 0, rules.all_disbursed(awards))
+  claim every at in 0..settled.size {
+    listed = settled[at]
+    listed.school_returns == listed.disbursed and listed.student_repays == 0 and listed.late == 0
+  } by {
+    kind = awards[at].kind
+    prove rules.disbursed(awards[..at], kind) + awards[at].disbursed.units
+      <= rules.disbursed(awards, kind)
+  }
+}
+
+pub proof fn returning_less_takes_more_from_no_award(
+  before: [SettledAward],
+  after: [SettledAward],
+  awards: [Award],
+  earned_before: Int,
+  earned_after: Int,
+  returned_before: Int,
+  returned_after: Int,
+) {
+  require are_settled(before, awards, earned_before, returned_before)
+  require are_settled(after, awards, earned_after, returned_after)
+  require returned_after <= returned_before
+  claim every at in 0..awards.size { after[at].school_returns <= before[at].school_returns }
 }
