@@ -2,7 +2,8 @@
 
 A library, with a small command, for a bursar whose student has stopped attending. It says whether
 the student withdrew and on what date, how many days they completed of those scheduled, each
-course's refund, and the dates on which that refund drops.
+course's refund, and the dates on which that refund drops. Given their account, it also says how
+much aid goes back, and who owes whom.
 
 ## Running it
 `stet build` makes tmp/main. It reads a file or standard input, and with `--json` it prints JSON.
@@ -72,11 +73,64 @@ Some cases have to be entered in a certain way:
   through 0. Half a cent goes to the student. A scale that rises is refused.
 - **A drop** is the first effective date that gets a lower refund. Past and future ones are listed.
 
+## Settling an account
+"Refund due" is only a credit on tuition. If the input also has an `account`, a withdrawal is
+settled. [examples/settled.json](examples/settled.json) is the same student, who turns out to owe:
+
+    $ tmp/main examples/settled.json
+    Withdrew, effective 2026-09-25
+    Days completed: 19 of 87 scheduled
+    Refund due: 1950.70
+
+    (the course table, as above)
+
+    Aid earned: 21.8%, 780.66 of 3581.00
+    All aid is earned from 2026-10-29
+
+    Award        Disbursed  Due late  School returns  Student repays
+    Pell           1849.00      0.00          966.68            0.00
+    Direct loan    1732.00      0.00         1732.00            0.00
+
+    Fees kept: 150.00
+    Student owes the school: 747.98
+
+Without awards, only the last two lines are added. The JSON gains a last member, `settlement`, which
+always has every field. Its `all_earned_on` may be null, and its `balance` is negative when the
+school owes.
+
+| `account` | Amounts are written like tuition, and are 0 by default |
+|-|-|
+| `fees` | charges other than tuition |
+| `paid` | payments received |
+| `paid_out` | money that's already been handed to the student |
+| `aid` | optional awards, each with its own `name`, a `kind` (`loan` or `grant`), `disbursed` (credited to the account) and `pending` (not yet credited) |
+
+**A scholarship that needn't go back belongs under `paid`,** and not under `aid`.
+
+Amounts round half up to the cent. Within a kind, awards are taken in listed order.
+- **The share earned** is the term's days completed over its days scheduled, rounded half up to a
+  tenth of a percent. If that's over 60.0, it's 100.0. The aid earned is that share of all aid,
+  disbursed and pending. The date given is the first effective date, past or future, that earns
+  100.0, if there is one.
+- **The school returns** what was disbursed beyond the aid earned, but no more than the unearned
+  share of full tuition and fees. It goes to loans and then grants, each up to what it disbursed.
+- **The student repays** the rest, loans first. The total that falls on grants is reduced by half of
+  all grants, disbursed and pending. Then any grant's repayment of 50.00 or less is forgiven.
+- **What's due late** is what was earned beyond the aid disbursed. It comes from grants and then
+  loans, each up to what's pending.
+- **A student who never attended** earns nothing on any date, and the school returns all that was
+  disbursed.
+- **Fees are kept,** unless no day was completed.
+- **The balance** adds the tuition earned, the fees kept, `paid_out` and the school's returns. It
+  subtracts `paid`, the aid disbursed and the grants due late. A late loan is only an offer, and the
+  student repays the aid's source, so neither is in it.
+
 [NOTES.md](NOTES.md) has the rules that must always hold, and the finer points.
 
 ## The library
 Call `assess` in src/tuition.stet, with the records that src/records.stet describes. It's imported
-by its path, and isn't a package that another project can `stet add`.
+by its path, and isn't a package that another project can `stet add`. Pass an `Account` as its third
+argument, and a withdrawal's assessment has a `settlement`, which src/accounts.stet describes.
 
 ```stet
 import ./records { Departure, Enrollment }
@@ -98,9 +152,10 @@ These are proved of `assess`, for all records. The claims are in terms of
 
 - **Sound records get an answer.** `assess` refuses records exactly when two courses share a name, a
   scale or a confirmed course is unknown, a date in the departure is later than `as_of`, the last
-  attendance is before every course, the tuition is too large to add up, there's no course, or a
-  course has no day outside the long breaks. The refusal names a mistake that's really there. It
-  always ends and never panics, provided that memory doesn't run out.
+  attendance is before every course, the tuition is too large to add up, there's no course, a course
+  has no day outside the long breaks, two awards share a name, or an account's amounts are too large
+  to add to the tuition. The refusal names a mistake that's really there. It always ends and never
+  panics, provided that memory doesn't run out.
 - **The counts** take each date at most once, and no date in a long break. They're exactly the days
   described above, both for the term and beside each course.
 - **The effective date** is the one described above, and later attendance or notices never make it
@@ -116,6 +171,8 @@ These are proved of `assess`, for all records. The claims are in terms of
   None is in a leave or a long break.
 - **Leaving later never pays.** Of two withdrawals from the same enrollment, the one that's
   effective later never gets more back for any course.
+- **A settlement** is given exactly for a withdrawal with an account. Its share, its date, each
+  award's amounts, the fees kept and the balance are as described above, to the cent.
 
 [src/harms.stet](src/harms.stet) proves a few things in other words, in case those rules are wrong.
 For records that are accepted:
@@ -135,6 +192,13 @@ For records that are accepted:
 - If `as_of` is before every course, a withdrawal gets all of a course's tuition back from a scale
   that starts at 100 percent. But a student who has attended never withdraws as of a date that's
   before every course.
+- An account never changes the standing, the days or any course's refund.
+- After all returns, repayments and late payments, a student has at least the aid that they earned.
+- No award gives back more than it disbursed, or pays late more than is pending.
+- If a student never attended, the school returns all that each award disbursed. The student repays
+  nothing, and nothing is due late.
+- For a student who attended, a later effective date never earns less aid on the same account, or
+  makes the school return more, either in all or to any award.
 
 The proofs stop at `assess`.
 - **Checked at run time,** as records are read or built: that dates are real, ranges are in order,
@@ -142,7 +206,8 @@ The proofs stop at `assess`.
   or a notice.
 - **Only tested, by examples:** that those checks let good values through, reading JSON and its
   defaults, the report, the JSON output, the messages and the exit codes. test/large.sh runs the
-  longest term, 10,000 courses and 2,000 leaves.
+  longest term, 10,000 courses, 2,000 leaves and 100,000 awards.
 - **Tested as well as proved:** whole assessments are compared with a separate day-by-day model. Its
-  cases have several scales, steps that end within a hundredth of a percent of a day's progress, and
-  courses that are confirmed more than once.
+  cases have several scales, steps that end within a hundredth of a percent of a day's progress,
+  courses that are confirmed more than once, and accounts with repayments at the edge of being
+  forgiven.
