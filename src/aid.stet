@@ -221,6 +221,7 @@ pub proof fn going_further_never_earns_less(less: Progress, more: Progress) {
   claim rules.tenths_for(less.completed, less.scheduled())
     <= rules.tenths_for(more.completed, more.scheduled())
 
+  // The exact share is no smaller, and rounding keeps that order.
   prove less.completed * more.scheduled() <= more.completed * less.scheduled()
 }
 
