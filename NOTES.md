@@ -1,15 +1,18 @@
 # Notes
 
 ## Open questions
-1. When half of all grants ends in half a cent, is it that half which rounds up, or the repayment
-   that's left? The program rounds the half up, so the student repays a cent less.
+1. What does a student get back for a course with a trial, if they leave before it begins? The
+   ticket says what the scale gives. But that can be less than all of it, as for a late module
+   that's measured over the term, and then waiting for the trial would raise the refund, against
+   rule 4. The program keeps rules 4 and 18, so it gives the whole tuition back on those dates too.
 
 ## Rules that must always hold
 1. A date counts once, however many courses cover it.
 2. A day in a long break is in neither the completed count nor the scheduled count.
 3. A student who's confirmed for a later module within the allowed gap hasn't withdrawn.
 4. Leaving later never increases a course's refund.
-5. A refund is what the course's scale gives: never negative, and never more than its tuition.
+5. A refund is what the course's scale gives, unless the course has a trial that isn't over. It's
+   never negative, and never more than its tuition.
 6. The dates given for a refund's drops are exactly the days on which it drops.
 7. A refund never drops on a day of approved leave.
 8. A student who hasn't finished, and is neither between modules nor on leave, has withdrawn.
@@ -24,6 +27,10 @@
 15. No award gives back more than it disbursed, or pays late more than is pending.
 16. For a student who attended, leaving later never earns less aid, or makes the school return more.
 17. An account never changes the standing, the days or any course's refund.
+18. A student who withdraws during a course's trial pays no tuition for that course.
+19. A trial never lowers a refund, or changes another course's.
+20. A trial never changes the standing, the effective date, the days, or the aid that's earned or
+    returned.
 
 ## Other rules
 The spec is a short brief. Where it's silent, the program mostly follows the US rule for returning
@@ -43,6 +50,7 @@ student aid (34 CFR 668.22). The owner has settled these choices:
 - A course that ended during a leave, if it's measured over itself, stays where it was when the
   leave began, even if the student comes back for another course.
 - Records with neither an attendance nor a notice are refused.
+- Half of all grants is itself rounded half up, so an odd cent goes to the student.
 
 And in the smaller cases:
 - A confirmation given on the same day as a notice stands.
@@ -54,6 +62,13 @@ And in the smaller cases:
 - The days missed before a leave add up from the last attendance, across any earlier leaves. A
   weekend that's in no break is missed like any other day.
 - If no class is left after a leave, the student is on leave through its last day, then withdrawn.
+
+For a trial:
+- If leave takes up so much of a course that no more than its trial's days are left, the trial never
+  ends, even after the course has, and the refund never drops.
+- A trial is used up by the effective date, whether or not the student ever came to that course.
+- The first course whose trial is too long is named. A course that's all in a long break is named
+  for that instead, and before any trial.
 
 In settling an account:
 - Amounts are too large to add up if the tuition and every amount in the account, whichever way it
