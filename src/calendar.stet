@@ -100,6 +100,12 @@ pub fn Calendar.has_class_during(self, run: Run) -> Bool {
   @class_days.get(count_through(@class_days, run.first - 1)) is some(next) and next <= run.last
 }
 
+pub fn Calendar.class_days_during(self, run: Run) -> Size {
+  claim result == @class_days.count(day => run.has(day))
+
+  count_through(@class_days, run.last) - count_through(@class_days, run.first - 1)
+}
+
 // The number of counted days that are after one day and before another.
 pub fn Calendar.counted_between(self, after: Day, before: Day) -> Size {
   claim result == @counted_days.count(day => after < day < before)

@@ -566,6 +566,27 @@ test "an award's name can't add a line to the report" with scenarios {
   })
 }
 
+fn with_trial(input: Str, course: Str, days: Str) -> Text {
+  input.replace("\"name\": \"{course}\"", "\"name\": \"{course}\", \"trial_days\": {days}")
+}
+
+test "a mistake in a trial is refused, whatever the standing" with scenarios {
+  with_tool(() => {
+    for input in not_withdrawn() + [example] {
+      expect run_command("", input: with_trial(input, "Statistics II", "38")) == CommandResult {
+        exit_code: 1,
+        stderr: "tuition: the trial of \"Statistics II\" must be shorter than the course\n",
+      }
+
+      for (days, message) in [("-1", "must be at least 0"), ("1.5", "must be a whole number")] {
+        result = run_command("", input: with_trial(input, "Writing", days))
+        expect result.exit_code == 1 and result.stdout == ""
+        expect result.stderr.contains("courses[0].trial_days\": {message}")
+      }
+    }
+  })
+}
+
 test "a missing file or a wrong option exits with 2" with scenarios {
   with_tool(() => {
     expect run_command("x")

@@ -7,9 +7,16 @@ import ./spans { Day, Length, Span }
 
 pub type Name = Text where not it.is_blank(), "can't be blank"
 pub type Gap = Int where it >= 0
+pub type TrialDays = Int where it >= 0
 
 // A full-term course or a short module.
-pub data Course { name: Name, dates: Span, tuition: Amount, scale: Text }
+pub data Course {
+  name: Name,
+  dates: Span,
+  tuition: Amount,
+  scale: Text,
+  trial_days: TrialDays = 0,  // how many of its own days are free to try, or 0 for no trial
+}
 
 // One student's term. It's the same whenever they leave.
 pub data Enrollment {
@@ -83,6 +90,7 @@ pub data Account {
 pub type Problem =
   | no_class_days
   | course_in_long_break(Text)
+  | trial_too_long(Text)
   | repeated_course(Text)
   | unknown_scale(Text)
   | unknown_course(Text)
@@ -97,6 +105,7 @@ Problem is Shown {
     match self {
       :no_class_days => "no course has a day outside the long breaks"
       :course_in_long_break(name) => "\"{name}\" has no day outside the long breaks"
+      :trial_too_long(name) => "the trial of \"{name}\" must be shorter than the course"
       :repeated_course(name) => "two courses are named \"{name}\""
       :unknown_scale(name) => "there's no scale named \"{name}\""
       :unknown_course(name) => "a confirmation is for \"{name}\", which isn't one of the courses"
@@ -152,6 +161,13 @@ pub fn check_term(enrollment: Enrollment, departure: Departure, term: Calendar) 
   for course in enrollment.courses {
     if not term.has_class_during(course.dates.run()) {
       fail Problem.course_in_long_break(course.name)
+    }
+  }
+
+  // Nor could one whose trial takes up all of its days.
+  for course in enrollment.courses {
+    if course.trial_days >= term.class_days_during(course.dates.run()) {
+      fail Problem.trial_too_long(course.name)
     }
   }
 

@@ -19,6 +19,9 @@ pub spec fn has_problem(enrollment: Enrollment, departure: Departure, problem: P
           and not has_class_day(enrollment, courses[at])
           and every earlier in 0..at { has_class_day(enrollment, courses[earlier]) }
       }
+    :trial_too_long(name) => any course in courses {
+      course.name == name and course.trial_days > 0 and not outlasts_its_trial(enrollment, course)
+    }
     :repeated_course(name) => any later in 0..courses.size, earlier in 0..later {
       courses[earlier].name == name and courses[later].name == name
     }
@@ -91,11 +94,19 @@ pub spec fn has_class_day(enrollment: Enrollment, course: Course) -> Bool {
   }
 }
 
-// There's a course, each one has a day outside the long breaks, and one had begun by any
-// attendance.
+// A course's length includes its days of leave, but not its long breaks.
+pub spec fn outlasts_its_trial(enrollment: Enrollment, course: Course) -> Bool {
+  course.trial_days < all_days().count(day => is_class_day(enrollment, [course], day))
+}
+
+// There's a course, each one has a day outside the long breaks and is longer than its trial, and
+// one had begun by any attendance.
 pub spec fn fit_the_term(enrollment: Enrollment, departure: Departure) -> Bool {
   enrollment.courses.size > 0
     and (every course in enrollment.courses { has_class_day(enrollment, course) })
+    and (every course in enrollment.courses {
+      course.trial_days == 0 or outlasts_its_trial(enrollment, course)
+    })
     and if departure.last_attendance is some(attended) {
       any course in enrollment.courses { course.dates.first <= attended }
     }

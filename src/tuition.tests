@@ -178,6 +178,31 @@ test "the first course that's all in a long break is refused, whatever its scale
   expect assess(enrollment, departure("11-20", "11-20")).counts() == (50, 60)
 }
 
+fn with_trial(take enrollment: Enrollment, at: Size, days: Int) -> Enrollment {
+  enrollment.courses[at].trial_days = days
+  enrollment
+}
+
+test "a trial has to be shorter than its course, with its leave but not its long breaks" {
+  enrollment = Enrollment {
+    ..each(two_modules(), by_course()),
+    breaks: [span("11-05", "11-06"), span("11-21", "11-25")],
+    leaves: [span("11-10", "11-19")],
+  }
+
+  student = departure("09-20", "09-15")
+  expect assess(with_trial(enrollment, 1, 24), student).standing is :withdrew(_)
+
+  too_long = with_trial(enrollment, 1, each(25, 30, Int.max_value()))
+  expect assess(too_long, student) fails :trial_too_long("Biology")
+  expect assess(with_trial(too_long, 0, 30), student) fails :trial_too_long("Algebra")
+}
+
+test "a course that's all in a long break is refused for that, and not for its trial" {
+  enrollment = Enrollment { ..with_trial(two_modules(), 1, 7), breaks: [span("11-01", "11-30")] }
+  expect assess(enrollment, departure("09-20", "09-15")) fails :course_in_long_break("Biology")
+}
+
 test "coming back for another course doesn't finish one that ended during the leave" {
   enrollment = Enrollment { ..by_course(), leaves: [span("09-04", "10-15")] }
   assessment = assess(enrollment, departure("11-20", "11-20"))
