@@ -106,6 +106,14 @@ pub fn Calendar.class_days_during(self, run: Run) -> Size {
   count_through(@class_days, run.last) - count_through(@class_days, run.first - 1)
 }
 
+// How many of a run's days a student has completed by the end of `day`.
+pub fn Calendar.completed_during(self, run: Run, day: Int) -> Size {
+  claim result == @counted_days.count(counted => run.has(counted) and counted <= day)
+
+  if day < run.first { return 0 }
+  count_through(@counted_days, min(day, run.last)) - count_through(@counted_days, run.first - 1)
+}
+
 // The number of counted days that are after one day and before another.
 pub fn Calendar.counted_between(self, after: Day, before: Day) -> Size {
   claim result == @counted_days.count(day => after < day < before)

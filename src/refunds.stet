@@ -2,18 +2,30 @@
 import time { Date }
 import ./calendar { Calendar, is_rising, only_counted_days_make_progress, progress_never_goes_back }
 import ./scales { Amount, Scale }
-import ./spans { Day }
+import ./spans { Day, Length, Run }
+
+// A student may complete this many `days` within the course's dates, and pay nothing for it.
+pub data Trial { days: Length, course: Run }
 
 // All that a course's refund depends on, apart from the date.
-pub data Schedule { tuition: Amount, scale: Scale, calendar: Calendar }
+pub data Schedule { tuition: Amount, scale: Scale, calendar: Calendar, trial: Trial? = none }
 
 // A withdrawal that's effective `on` this date gets `refund`, which is less than the day before.
 pub data Drop { on: Date, refund: Amount }
 
+// The course has a trial that isn't over. That takes in the days before it begins, since a student
+// who left then could otherwise get more back by waiting for it.
+pub fn Schedule.is_free_on(self, day: Int) -> Bool {
+  @trial is some(trial) and @calendar.completed_during(trial.course, day) <= trial.days
+}
+
 pub fn Schedule.refund_on(self, day: Int) -> Amount {
-  claim result == scales.share_of(@tuition, @scale.percent_at(@calendar.progress_on(day)))
+  spec by_scale = scales.share_of(@tuition, @scale.percent_at(@calendar.progress_on(day)))
+
+  claim result == if @is_free_on(day) { @tuition } else { by_scale }
   claim 0 <= result <= @tuition
 
+  if @is_free_on(day) { return @tuition }
   @scale.refund_at(@tuition, @calendar.progress_on(day))
 }
 

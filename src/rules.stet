@@ -196,8 +196,16 @@ pub spec fn share_refunded(scale: Scale, completed: Int, scheduled: Int) -> Int 
   step.refund_percent.units
 }
 
+// The course has a trial, and the student hasn't completed more of its own days than that. So it's
+// free before the trial begins too, or leaving later could increase its refund.
+pub spec fn is_free(enrollment: Enrollment, course: Course, left: Int) -> Bool {
+  course.trial_days > 0 and days_completed(enrollment, [course], left) <= course.trial_days
+}
+
 // A course's refund for a withdrawal that's effective on the day `left`, to the nearest cent.
 pub spec fn cents_refunded(enrollment: Enrollment, course: Course, left: Int) -> Int {
+  if is_free(enrollment, course, left) { return course.tuition.units }
+
   scale = enrollment.scales.get(course.scale) else return 0
   period = period_of(enrollment, course)
   share = share_refunded(

@@ -7,10 +7,10 @@ import ./accounts { Leaving, Settlement }
 import ./aid
 import ./calendar { Calendar }
 import ./records { Account, Course, Departure, Enrollment, Problem }
-import ./refunds { Drop, Schedule }
+import ./refunds { Drop, Schedule, Trial }
 import ./rules
 import ./scales { Amount, Scale }
-import ./spans { Day, Run, Span }
+import ./spans { Day, Length, Run, Span }
 import ./standing
 
 // The counts are the term's. If the student hasn't withdrawn, they're as if they had.
@@ -247,7 +247,8 @@ fn schedule_of(course: Course, enrollment: Enrollment, term: Calendar) -> Schedu
     :course => enrollment.calendar_of([course])
   }
 
-  Schedule { tuition: course.tuition, scale, calendar: period }
+  trial = Length.of(course.trial_days).map(days => Trial { days, course: course.dates.run() })
+  Schedule { tuition: course.tuition, scale, calendar: period, trial }
 }
 
 fn refund_of(course: Str, schedule: Schedule, day: Day) -> CourseRefund {

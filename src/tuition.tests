@@ -203,6 +203,52 @@ test "a course that's all in a long break is refused for that, and not for its t
   expect assess(enrollment, departure("09-20", "09-15")) fails :course_in_long_break("Biology")
 }
 
+// The second course's drops.
+fn Assessment.drop_list(self) -> Text {
+  @withdrawal().courses[1].drops.map(drop => "{drop.on} {drop.refund}").join(", ")
+}
+
+test "a trial is counted in the course's own days, which the scale then counts too" {
+  enrollment = with_trial(by_course(), 1, 7)
+  expect assess(enrollment, departure("11-20", each("11-01", "11-07"))).amounts() == "0.00 600.00"
+
+  after = assess(enrollment, departure("11-20", "11-08"))
+  expect after.amounts() == "0.00 150.00"
+  expect after.drop_list() == "2026-11-08 150.00, 2026-11-16 0.00"
+}
+
+test "short breaks use up a trial, but leave and long breaks don't" {
+  enrollment = Enrollment {
+    ..with_trial(two_modules(), 1, 7),
+    breaks: [span("11-02", "11-03"), span("11-05", "11-09")],
+    leaves: [span("11-11", "11-12"), span("11-15", "11-16")],
+  }
+
+  expect assess(enrollment, departure("11-20", "11-14", ["11-16"])).amounts() == "0.00 600.00"
+  expect assess(enrollment, departure("11-20", "11-17")).amounts() == "0.00 0.00"
+  expect assess(enrollment, departure("11-20", "11-17")).drop_list() == "2026-11-17 0.00"
+}
+
+test "waiting for a trial to begin doesn't increase a refund" {
+  // By the scale alone, leaving on the first three of these dates would get 540, 300 and 150.
+  student = departure("11-20", "09-01", [each("09-01", "09-15", "10-31", "11-01", "11-07")])
+  assessment = assess(with_trial(two_modules(), 1, 7), student)
+  expect assessment.withdrawal().courses[1].refund == 600
+  expect assessment.drop_list() == "2026-11-08 0.00"
+}
+
+test "a course with no trial isn't free before it begins" {
+  expect assess(with_trial(two_modules(), 1, 0), departure("09-20", "09-15")).amounts()
+    == "500.00 300.00"
+}
+
+test "another course's days don't end a trial that a leave cut short" {
+  enrollment = Enrollment { ..with_trial(two_modules(), 0, 7), leaves: [span("09-08", "10-15")] }
+  assessment = assess(enrollment, departure("11-20", "11-20"))
+  expect assessment.amounts() == "1000.00 0.00"
+  expect assessment.withdrawal().courses[0].drops.is_empty()
+}
+
 test "coming back for another course doesn't finish one that ended during the leave" {
   enrollment = Enrollment { ..by_course(), leaves: [span("09-04", "10-15")] }
   assessment = assess(enrollment, departure("11-20", "11-20"))
