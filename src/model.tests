@@ -17,7 +17,7 @@ fn date_of(day: Int) -> Date {
 }
 
 data Stretch { first: Int, last: Int }
-data Class { name: Text, days: Stretch, cents: Int, policy: Int }
+data Class { name: Text, days: Stretch, cents: Int, policy: Int, trial: Int = 0 }
 
 // Each step says how far through it goes and what it refunds, in hundredths of a percent.
 data Policy { is_by_course: Bool, steps: List<(Int, Int)> }
@@ -90,7 +90,17 @@ fn Case.class_counts(self, class: Class, left: Int) -> (Int, Int) {
   }
 }
 
+fn Case.is_in_trial(self, class: Class, day: Int) -> Bool {
+  class.trial > 0 and class.days.first <= day and @counts([class], day).0 <= class.trial
+}
+
+// Leaving later never increases a refund, so a trial on any day from `left` on makes it whole.
 fn Case.cents_back(self, class: Class, left: Int) -> Int {
+  if any day in left..horizon { @is_in_trial(class, day) } { return class.cents }
+  @cents_by_scale(class, left)
+}
+
+fn Case.cents_by_scale(self, class: Class, left: Int) -> Int {
   (completed, scheduled) = @class_counts(class, left)
   for (through, refund) in @policies[class.policy].steps {
     if completed * 10_000 <= through * scheduled { return (class.cents * refund + 5_000) / 10_000 }
@@ -269,6 +279,12 @@ fn Case.mistakes(self) -> List<Problem> {
     found.push(:course_in_long_break(class.name))
   }
 
+  for class in @classes {
+    if class.trial > 0 and class.trial >= @counts([class], -1).1 {
+      found.push(:trial_too_long(class.name))
+    }
+  }
+
   if @attended is some(day) and not @classes.any(class => class.days.first <= day) {
     found.push(:early_attendance(date_of(day)))
   }
@@ -308,6 +324,7 @@ fn Case.actual(self) -> Assessment? {
       dates: class.days.span(),
       tuition: Money.units(class.cents),
       scale: "scale {class.policy}",
+      trial_days: class.trial,
     }),
     scales: Map.of_pairs(
       List.filled_by(@policies.size, at => ("scale {at}", @policies[at].scale()))
@@ -557,4 +574,70 @@ test "the cases reach the edges of a settlement" {
   }
 
   expect seen.size == 11 and seen.all((_, count) => count >= 5)
+}
+
+// Most classes get a trial. It's of any length up to the class's own, or else it ends just as the
+// student stops coming, or a day sooner.
+fn random_case_with_trials(edit rng: random.Rng) -> Case {
+  var case = random_case(edit rng)
+  for at in 0..case.classes.size {
+    class = case.classes[at]
+    (completed, scheduled) = case.counts([class], case.attended else case.today)
+    trial = match rng.below(4) {
+      0 => 0
+      1 => 1 + rng.below(class.days.last - class.days.first + 1)
+      else => max(min(completed - rng.below(2), scheduled - 1), 0)
+    }
+
+    case.classes[at].trial = trial
+  }
+
+  case
+}
+
+test "an assessment with trials matches the model's" (seed: u64) {
+  var rng = random.new(seed)
+  case = random_case_with_trials(edit rng)
+  expect case.actual() == case.expected()
+}
+
+// The same again, for the rare things in a trial.
+fn Case.trial_rarities(self, found: Assessment?) -> List<Text> {
+  if @mistakes().first() is some(:trial_too_long(_)) { return ["too long"] }
+  some(:withdrew(withdrawal)) = found?.standing else return []
+  left = withdrawal.effective_date.day_number() - date_of(0).day_number()
+
+  var rare = List<Text>()
+  for class in @classes {
+    if class.trial == 0 or @cents_by_scale(class, left) == class.cents { continue }
+
+    if left < class.days.first { rare.push("before it begins") }
+    if @is_in_trial(class, horizon) { rare.push("never ends") }
+    if not @is_in_trial(class, left) {
+      if @is_in_trial(class, left - 1) { rare.push("the first day after") }
+      continue
+    }
+
+    if not @is_in_trial(class, left + 1) { rare.push("its last day") }
+    if @class_counts(class, left).0 > class.trial { rare.push("the term is further on") }
+    if class.trial == @counts([class], -1).1 - 1 { rare.push("the longest") }
+    if @counts([class], left).0 == class.trial and left < class.days.last {
+      if @is_on_leave(left) { rare.push("held open by a leave") }
+      if not @has_class([class], left) { rare.push("held open by a long break") }
+    }
+  }
+
+  rare
+}
+
+test "the cases reach the edges of a trial" {
+  var rng = random.new(3), seen = Map<Text, Int>()
+  for _ in 0..5000 {
+    case = random_case_with_trials(edit rng)
+    actual = case.actual()
+    expect actual == case.expected()
+    for rarity in Set.of(case.trial_rarities(actual)) { seen.increment(rarity) }
+  }
+
+  expect seen.size == 9 and seen.all((_, count) => count >= 5)
 }
