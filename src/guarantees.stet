@@ -36,12 +36,36 @@ proof fn counts_are_of_dates(
   }
 }
 
-// The schedule has the course's own tuition and scale, and the days that the scale is measured
-// over.
+// The schedule has the course's own tuition, scale and trial, and the days that the scale is
+// measured over.
 spec fn is_schedule_of(schedule: Schedule, course: Course, enrollment: Enrollment) -> Bool {
   schedule.tuition == course.tuition
     and enrollment.scales.get(course.scale) == schedule.scale
     and schedule.calendar == enrollment.calendar_of(rules.period_of(enrollment, course))
+    and match schedule.trial {
+      some(trial) => trial.days == course.trial_days and trial.course == course.dates.run()
+      none => course.trial_days == 0
+    }
+}
+
+// Whatever a scale is measured over, its days within the course's dates are the course's own.
+proof fn trial_follows_the_rules(
+  schedule: Schedule,
+  course: Course,
+  enrollment: Enrollment,
+  left: Int,
+) {
+  require enrollment.courses.has(course), is_schedule_of(schedule, course, enrollment)
+  claim schedule.is_free_on(left) == rules.is_free(enrollment, course, left)
+
+  run = course.dates.run()
+  calendar.each_date_counts_once(
+    schedule.calendar.counted_days,
+    day => run.has(day) and day <= left,
+    day => rules.is_completed(enrollment, [course], left, day),
+  )
+  prove schedule.calendar.completed_during(run, left)
+    == rules.days_completed(enrollment, [course], left)
 }
 
 proof fn schedule_follows_the_rules(
@@ -50,16 +74,17 @@ proof fn schedule_follows_the_rules(
   enrollment: Enrollment,
   left: Int,
 ) {
-  require is_schedule_of(schedule, course, enrollment)
+  require enrollment.courses.has(course), is_schedule_of(schedule, course, enrollment)
   claim schedule.refund_on(left).units == rules.cents_refunded(enrollment, course, left)
 
+  trial_follows_the_rules(schedule, course, enrollment, left)
   counts_are_of_dates(enrollment, rules.period_of(enrollment, course), schedule.calendar, left)
   progress = schedule.calendar.progress_on(left)
   prove schedule.scale.percent_at(progress).units
     == rules.share_refunded(schedule.scale, progress.completed, progress.scheduled())
 }
 
-// The course is listed with its own counts, and the refund that its own scale gives.
+// The course is listed with its own counts, and the refund that its own trial or scale gives.
 spec fn is_refund_of(
   listed: CourseRefund,
   course: Course,
@@ -102,7 +127,8 @@ proof fn drops_follow_the_rules(
   enrollment: Enrollment,
   drops: [Drop],
 ) {
-  require is_schedule_of(schedule, course, enrollment), drops == schedule.drops()
+  require enrollment.courses.has(course), is_schedule_of(schedule, course, enrollment)
+  require drops == schedule.drops()
   claim are_drops_of(drops, course, enrollment)
   claim are_on_counted_days(drops, course, enrollment)
 

@@ -181,7 +181,8 @@ pub proof fn staying_away_after_a_leave_costs_nothing(
       if left <= away.day_number() {
         refunds.refund_never_rises(schedule, left, away.day_number())
       } else {
-        calendar.only_counted_days_make_progress(schedule.calendar, away.day_number(), left)
+        prove every day in schedule.calendar.counted_days { not rules.is_in_leave(enrollment, day) }
+        refunds.only_counted_days_cost_anything(schedule, away.day_number(), left)
       }
     }
   }
@@ -220,7 +221,9 @@ pub proof fn a_course_that_was_taken_is_earned(
   prove every day in calendar.all_days() { not rules.is_to_come(enrollment, [course], left, day) }
   completed = rules.days_completed(enrollment, [course], left)
   prove rules.days_scheduled(enrollment, [course], left) == completed
-  if rules.has_class_day(enrollment, course) {
+  if rules.has_class_day(enrollment, course) and rules.has_room_for_trial(enrollment, course) {
+    // Any trial is shorter than the course, so it's over.
+    prove completed == rules.length_of(enrollment, course)
     period = enrollment.calendar_of([course])
     counts_are_of_dates(enrollment, [course], period, left)
     prove any day: Day { period.counted_days.has(day) and day <= left }

@@ -165,17 +165,39 @@ pub fn check_term(enrollment: Enrollment, departure: Departure, term: Calendar) 
   }
 
   // Nor could one whose trial takes up all of its days.
-  for course in enrollment.courses {
-    if course.trial_days >= term.class_days_during(course.dates.run()) {
-      fail Problem.trial_too_long(course.name)
-    }
-  }
+  if first_long_trial(enrollment, term) is some(course) { fail Problem.trial_too_long(course.name) }
 
   // A mistyped year here would otherwise refund the whole term.
   if departure.last_attendance is some(attended)
       and enrollment.courses.all(course => attended < course.dates.first) {
     fail Problem.early_attendance(attended)
   }
+}
+
+// The first course whose trial isn't shorter than it is.
+fn first_long_trial(enrollment: Enrollment, term: Calendar) -> Course? {
+  proved require term == enrollment.calendar_of(enrollment.courses)
+  claim if result is some(course) {
+    enrollment.courses.has(course) and not rules.has_room_for_trial(enrollment, course)
+  }
+
+  claim if result is none {
+    every course in enrollment.courses { rules.has_room_for_trial(enrollment, course) }
+  }
+
+  prove every course in enrollment.courses {
+    term.class_days_during(course.dates.run()) == rules.length_of(enrollment, course)
+  } by {
+    calendar.each_date_counts_once(
+      term.class_days,
+      day => course.dates.run().has(day),
+      day => rules.is_class_day(enrollment, [course], day),
+    )
+  }
+
+  enrollment.courses.first_where(course => {
+    course.trial_days > 0 and course.trial_days >= term.class_days_during(course.dates.run())
+  })
 }
 
 // Every sum in a settlement is part of the total that's checked here, so none can overflow.

@@ -20,7 +20,7 @@ pub spec fn has_problem(enrollment: Enrollment, departure: Departure, problem: P
           and every earlier in 0..at { has_class_day(enrollment, courses[earlier]) }
       }
     :trial_too_long(name) => any course in courses {
-      course.name == name and course.trial_days > 0 and not outlasts_its_trial(enrollment, course)
+      course.name == name and not has_room_for_trial(enrollment, course)
     }
     :repeated_course(name) => any later in 0..courses.size, earlier in 0..later {
       courses[earlier].name == name and courses[later].name == name
@@ -95,8 +95,12 @@ pub spec fn has_class_day(enrollment: Enrollment, course: Course) -> Bool {
 }
 
 // A course's length includes its days of leave, but not its long breaks.
-pub spec fn outlasts_its_trial(enrollment: Enrollment, course: Course) -> Bool {
-  course.trial_days < all_days().count(day => is_class_day(enrollment, [course], day))
+pub spec fn length_of(enrollment: Enrollment, course: Course) -> Int {
+  all_days().count(day => is_class_day(enrollment, [course], day))
+}
+
+pub spec fn has_room_for_trial(enrollment: Enrollment, course: Course) -> Bool {
+  course.trial_days == 0 or course.trial_days < length_of(enrollment, course)
 }
 
 // There's a course, each one has a day outside the long breaks and is longer than its trial, and
@@ -104,9 +108,7 @@ pub spec fn outlasts_its_trial(enrollment: Enrollment, course: Course) -> Bool {
 pub spec fn fit_the_term(enrollment: Enrollment, departure: Departure) -> Bool {
   enrollment.courses.size > 0
     and (every course in enrollment.courses { has_class_day(enrollment, course) })
-    and (every course in enrollment.courses {
-      course.trial_days == 0 or outlasts_its_trial(enrollment, course)
-    })
+    and (every course in enrollment.courses { has_room_for_trial(enrollment, course) })
     and if departure.last_attendance is some(attended) {
       any course in enrollment.courses { course.dates.first <= attended }
     }
