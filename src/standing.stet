@@ -127,6 +127,17 @@ pub fn next_module(enrollment: Enrollment, departure: Departure, meetings: Calen
     }
   }
 
+  // Of two that begin on the same day, it's the one that's listed first.
+  claim if result is some(next) {
+    any at in 0..enrollment.courses.size {
+      enrollment.courses[at] == next and every earlier in 0..at, due: Day {
+        if rules.is_awaited(enrollment, departure, enrollment.courses[earlier], due) {
+          next.dates.first.day_number() < enrollment.courses[earlier].dates.first.day_number()
+        }
+      }
+    }
+  }
+
   prove every course in enrollment.courses, due: Day {
     first = course.dates.first.day_number()
     rules.is_first_day_back(enrollment, first, first, due) == (due == due_at(course, meetings))
@@ -145,7 +156,43 @@ pub fn next_module(enrollment: Enrollment, departure: Departure, meetings: Calen
       and departure.as_of.day_number() <= due_at(course, meetings)
   })
 
+  prove every course in enrollment.courses {
+    first = course.dates.first.day_number()
+    rules.is_confirmed_within_gap(enrollment, departure, course)
+      == (first > stopped
+        and first - gap_start <= enrollment.allowed_gap_days
+        and is_confirmed(departure, course))
+  }
+
+  proof filter_keeps_order(
+    enrollment.courses,
+    course => rules.is_confirmed_within_gap(enrollment, departure, course)
+      and departure.as_of.day_number() <= due_at(course, meetings),
+    awaited,
+  )
+
   awaited.min_by(course => course.dates.first.day_number())
+}
+
+// Whatever is kept from before a course is still before it.
+proof fn filter_keeps_order(courses: [Course], keeps: fn(Course) -> Bool, kept: [Course]) {
+  require kept == courses.filter(keeps)
+  claim every place in 0..kept.size {
+    any at in 0..courses.size {
+      courses[at] == kept[place] and every earlier in 0..at {
+        if keeps(courses[earlier]) {
+          any sooner in 0..place { kept[sooner] == courses[earlier] }
+        }
+      }
+    }
+  }
+
+  decreases courses.size
+
+  if courses.size > 0 {
+    rest = courses[..courses.size - 1]
+    filter_keeps_order(rest, keeps, rest.filter(keeps))
+  }
 }
 
 // The end of the courses that had begun by `stopped`, or that day itself if they're all over.
