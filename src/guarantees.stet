@@ -64,8 +64,6 @@ proof fn trial_follows_the_rules(
     day => run.has(day) and day <= left,
     day => rules.is_completed(enrollment, [course], left, day),
   )
-  prove schedule.calendar.completed_during(run, left)
-    == rules.days_completed(enrollment, [course], left)
 }
 
 proof fn schedule_follows_the_rules(

@@ -73,6 +73,7 @@ pub proof fn only_counted_days_drop(schedule: Schedule, day: Day) {
     or schedule.refund_on(day) == schedule.refund_on(day - 1)
 
   if not schedule.calendar.counted_days.has(day) {
+    // This is the one-day case of the lemma below.
     only_counted_days_cost_anything(schedule, day - 1, day)
   }
 }
@@ -82,7 +83,9 @@ pub proof fn only_counted_days_cost_anything(schedule: Schedule, earlier: Int, l
   require every day in schedule.calendar.counted_days { not earlier < day <= later }
   claim schedule.refund_on(later) == schedule.refund_on(earlier)
 
-  // The refund depends on the date only through the progress, and the days used of a trial.
+  // The refund depends on the date only through the progress,
   only_counted_days_make_progress(schedule.calendar, earlier, later)
+
+  // and through how much of a trial is used up.
   prove schedule.is_free_on(later) == schedule.is_free_on(earlier)
 }

@@ -109,7 +109,6 @@ proof fn trials_leave_the_next_module(one: Enrollment, other: Enrollment, depart
   spec second = standing.next_module(other, departure, other.meetings())
   claim first?.name == second?.name and first?.dates == second?.dates
 
-  trials_leave_the_dates(one, other, departure)
   prove every day: Int {
     rules.is_expected_in_class(one, day) == rules.is_expected_in_class(other, day)
   } by {
