@@ -1,6 +1,6 @@
 #!/bin/sh
-# Runs the built program on the longest term that dates allow, and on very many courses, leaves
-# and awards.
+# Runs the built program on the longest term that dates allow, and on very many courses, leaves,
+# awards and trials.
 set -eu
 
 scales='"scales": {"s": {"steps": [{"through_percent": 50, "refund_percent": 50}]}}'
@@ -55,3 +55,22 @@ expect_line 'Aid earned: 50.0%, 46116860184273878.54 of 92233720368547757.07'
 expect_line 'All aid is earned from 6004-12-31'
 expect_line 'School owes the student: 92233720368547755.57'
 test "$(grep -c ' 0.00  *1.00$' out)" = 99998
+
+# The longest term can have a trial of all but its last day.
+"$PROGRAM" > out <<END
+{"enrollment": {$scales,
+  "courses": [{"name": "All", "dates": {"first": "0000-01-01", "last": "9999-12-31"},
+    "tuition": 92233720368547758.07, "scale": "s", "trial_days": 3652424}]},
+ "departure": {"as_of": "9999-12-31", "last_attendance": "9999-12-30"}}
+END
+expect_line 'Refund due: 92233720368547758.07'
+test "$(grep -c '92233720368547758.07  0.00 on 9999-12-31$' out)" = 1
+
+# Each of the 10,000 courses has a trial that outlasts its scale.
+courses=$(echo "$courses" | sed 's/"scale"/"trial_days": 200, &/g')
+"$PROGRAM" > out <<END
+{"enrollment": {$scales, "courses": [$courses]},
+ "departure": {"as_of": "2026-08-01", "notices": ["2026-07-19"]}}
+END
+expect_line 'Refund due: 20000.00'
+test "$(grep -c ' 2.00  0.00 on 2026-07-20$' out)" = 10000
