@@ -31,7 +31,7 @@ The input is one student's `enrollment` and `departure`, as in
 
 | `enrollment` | |
 |-|-|
-| `courses` | each with a `name`, `dates`, `tuition` and the name of its `scale` |
+| `courses` | each with a `name`, `dates`, `tuition` and the name of its `scale`, and optionally `trial_days` |
 | `scales` | by name, each with `steps`, and `measured_over`: `term` (the default) or `course` |
 | `breaks`, `leaves` | optional. Include the weekends that belong to them, and only approved leave |
 | `long_break_days`, `allowed_gap_days` | 5 and 45 by default |
@@ -70,8 +70,28 @@ Some cases have to be entered in a certain way:
   date to be back by skip it. But a course that's wholly inside a short break meets during it.
 - **The refund** comes from the first step whose `through_percent` the student hasn't passed, and
   past the last step there's none. So for a full refund before classes begin, start with a step
-  through 0. Half a cent goes to the student. A scale that rises is refused.
+  through 0. Half a cent goes to the student. A scale that rises is refused. A course's trial, if it
+  has one, comes before its scale.
 - **A drop** is the first effective date that gets a lower refund. Past and future ones are listed.
+
+## Trying a course for free
+For "try it for a week, and pay nothing if you leave", give the course `"trial_days": 7`. The
+default, 0, is no trial. With that on Statistics II, a student who leaves on November 1 gets all of
+it back, where its scale alone would have dropped to 300.20 on October 29:
+
+    Statistics II   7/38     0.00  750.50  300.20 on 2026-11-02
+                                           0.00 on 2026-11-14
+
+- **The trial** begins on the course's first date, and lasts until the student has completed more
+  than that many of the course's own days, whatever its scale is measured over. Weekends and short
+  breaks use it up, and leave and long breaks don't.
+- **A withdrawal that's effective during it** gets the course's whole tuition back. So does one
+  before it begins, even if the scale would give less, since leaving later must never pay.
+- **Afterward the scale applies,** and the trial's days count as completed.
+- **The drops, the total and an account's balance** follow those refunds. The standing, the
+  effective date, the days shown and the aid are as they'd be with no trial.
+- **A trial is refused,** whatever the standing, if it's negative or at least as long as its course.
+  That length includes the course's days of leave, but not its long breaks.
 
 ## Settling an account
 "Refund due" is only a credit on tuition. If the input also has an `account`, a withdrawal is
@@ -153,9 +173,9 @@ These are proved of `assess`, for all records. The claims are in terms of
 - **Sound records get an answer.** `assess` refuses records exactly when two courses share a name, a
   scale or a confirmed course is unknown, a date in the departure is later than `as_of`, the last
   attendance is before every course, the tuition is too large to add up, there's no course, a course
-  has no day outside the long breaks, two awards share a name, or an account's amounts are too large
-  to add to the tuition. The refusal names a mistake that's really there. It always ends and never
-  panics, provided that memory doesn't run out.
+  has no day outside the long breaks, a trial isn't shorter than its course, two awards share a
+  name, or an account's amounts are too large to add to the tuition. The refusal names a mistake
+  that's really there. It always ends and never panics, provided that memory doesn't run out.
 - **The counts** take each date at most once, and no date in a long break. They're exactly the days
   described above, both for the term and beside each course.
 - **The effective date** is the one described above, and later attendance or notices never make it
@@ -164,9 +184,9 @@ These are proved of `assess`, for all records. The claims are in terms of
   on leave. Those three, the module that's named and the date to be back by are as described above
   and in NOTES.md. So a student who's confirmed for a later module within the allowed gap hasn't
   withdrawn, up to the day that they're due there, unless they've given notice since confirming.
-- **Each course's refund** is what its own scale gives on its own tuition, over the days that the
-  scale asks for, to the cent. It's between zero and the tuition, the rest is earned, and the total
-  is the refunds' sum.
+- **Each course's refund** is its whole tuition if it has a trial that isn't over. Otherwise it's
+  what its own scale gives on its own tuition, over the days that the scale asks for, to the cent.
+  It's between zero and the tuition, the rest is earned, and the total is the refunds' sum.
 - **The drops** are exactly the dates on which that refund falls, in order and with the new amounts.
   None is in a leave or a long break.
 - **Leaving later never pays.** Of two withdrawals from the same enrollment, the one that's
@@ -200,14 +220,24 @@ For records that are accepted:
 - For a student who attended, a later effective date never earns less aid on the same account, or
   makes the school return more, either in all or to any award.
 
+[src/trial_harms.stet](src/trial_harms.stet) does the same for trials:
+- A student pays no tuition for a course with a trial, if no more than that many dates have gone by
+  from its first through the effective date, not counting leave. That long breaks don't count either
+  is proved only from the rules.
+- Adding or lengthening a trial never lowers the course's refund, or changes the days beside it. Any
+  course whose own trial stays the same keeps its refund, its days and its drops.
+- A trial never changes the standing, the date to be back by, the effective date, the term's days,
+  or anything in a settlement but the balance.
+
 The proofs stop at `assess`.
 - **Checked at run time,** as records are read or built: that dates are real, ranges are in order,
   names aren't blank, numbers are in range, a scale doesn't rise, and a departure has an attendance
   or a notice.
 - **Only tested, by examples:** that those checks let good values through, reading JSON and its
-  defaults, the report, the JSON output, the messages and the exit codes. test/large.sh runs the
-  longest term, 10,000 courses, 2,000 leaves and 100,000 awards.
+  defaults, the report, the JSON output, the messages, which of several long trials is named, and
+  the exit codes. test/large.sh runs the longest term and trial, 10,000 courses with and without
+  trials, 2,000 leaves and 100,000 awards.
 - **Tested as well as proved:** whole assessments are compared with a separate day-by-day model. Its
   cases have several scales, steps that end within a hundredth of a percent of a day's progress,
-  courses that are confirmed more than once, and accounts with repayments at the edge of being
-  forgiven.
+  courses that are confirmed more than once, accounts with repayments at the edge of being forgiven,
+  and trials that end just as the student leaves.
