@@ -2,8 +2,8 @@
 // claims are worded without src/rules.stet.
 part of tuition
 
-// A student pays nothing for a course if, leave aside, no more dates than its trial has have gone
-// by from its first through the effective date.
+// A student pays nothing for a course if at most `trial_days` dates have gone by, from its first
+// through the effective date, not counting leave.
 pub proof fn leaving_during_a_trial_costs_nothing(
   enrollment: Enrollment,
   departure: Departure,
