@@ -170,20 +170,26 @@ pub fn notice_for(enrollment: Enrollment, departure: Departure) -> Text {
 These are proved of `assess`, for all records. The claims are in terms of
 [src/rules.stet](src/rules.stet), which states the rules date by date, apart from the code.
 
-- **Sound records get an answer.** `assess` refuses records exactly when two courses share a name, a
-  scale or a confirmed course is unknown, a date in the departure is later than `as_of`, the last
-  attendance is before every course, the tuition is too large to add up, there's no course, a course
-  has no day outside the long breaks, a trial isn't shorter than its course, two awards share a
-  name, or an account's amounts are too large to add to the tuition. The refusal names a mistake
-  that's really there. It always ends and never panics, provided that memory doesn't run out.
+- **Sound records get an answer.** `assess` always ends and never panics, provided that memory
+  doesn't run out. It refuses records exactly when they have one of these mistakes, and it names one
+  that's really there:
+  - two courses, or two awards, share a name
+  - a scale or a confirmed course is unknown
+  - a date in the departure is later than `as_of`, or the last attendance is before every course
+  - there's no course, or a course has no day outside the long breaks
+  - a trial isn't shorter than its course
+  - the tuition and the account's amounts are too large to add up
 - **The counts** take each date at most once, and no date in a long break. They're exactly the days
   described above, both for the term and beside each course.
 - **The effective date** is the one described above, and later attendance or notices never make it
   earlier.
 - **A student has withdrawn** exactly when they haven't finished, aren't between modules and aren't
   on leave. Those three, the module that's named and the date to be back by are as described above
-  and in NOTES.md. So a student who's confirmed for a later module within the allowed gap hasn't
-  withdrawn, up to the day that they're due there, unless they've given notice since confirming.
+  and in NOTES.md, except for where the allowed gap begins. NOTES.md has it run from the end of the
+  courses that the student had begun. What's proved is that it runs from then or from the day that
+  they stopped, whichever is later (see [REVIEWS.md](REVIEWS.md)).
+- **A student who's confirmed** for a later module within the allowed gap hasn't withdrawn, up to
+  the day that they're due there, unless they've given notice since confirming.
 - **Each course's refund** is its whole tuition if it has a trial that isn't over. Otherwise it's
   what its own scale gives on its own tuition, over the days that the scale asks for, to the cent.
   It's between zero and the tuition, the rest is earned, and the total is the refunds' sum.
@@ -196,22 +202,26 @@ These are proved of `assess`, for all records. The claims are in terms of
 
 [src/harms.stet](src/harms.stet) proves a few things in other words, in case those rules are wrong.
 For records that are accepted:
-- A student who stopped before a course day that's in no break has withdrawn, if they gave notice
-  after every confirmation, or once all their courses and leaves are over. The first leaves out a
-  student who attended after the notice, and has a leave that ends later still.
-- A student who never came back from a leave gets at least what a withdrawal during it would have.
+- A student who stopped with a class still to come, outside any break, has withdrawn once all their
+  courses and leaves are over.
+- That student has also withdrawn as soon as they give a notice that's later than every
+  confirmation. This leaves out one who attended after the notice, and has a leave that ends later
+  still.
+- A student who never came back from a leave gets at least as much tuition back as if they had
+  withdrawn during it.
 - A course that was attended to its end, with no leave during it, gets nothing back from a scale
   that's measured over it and whose steps stop short of 100 percent.
 - The date to be back by is never before `as_of`.
-- Unless a course is wholly inside a break, a student who missed nothing but breaks has finished,
-  and nobody with a class still to come is due back during a break.
+- Unless a course is wholly inside a break, a student who missed nothing but breaks has finished.
+  Nor is anyone then due back during a break, as long as there's a later class that's outside their
+  leave.
 - A student who has withdrawn gets the very same assessment on any later `as_of`.
-- A student who has given no notice and missed no class since they last attended isn't withdrawn
-  on the way to a leave that begins by the last class day, or during it. Nor are they afterward,
-  while they have a class day still to come.
+- A student who attends their last class before a leave, and gives no notice on that day or later,
+  isn't withdrawn before the leave or during it. Nor are they afterward, up to the first day of
+  class after it. The leave has to begin by the last class day.
 - If `as_of` is before every course, a withdrawal gets all of a course's tuition back from a scale
-  that starts at 100 percent. But a student who has attended never withdraws as of a date that's
-  before every course.
+  that starts at 100 percent.
+- For a student who has attended, the effective date is never before every course.
 - An account never changes the standing, the days or any course's refund.
 - After all returns, repayments and late payments, a student has at least the aid that they earned.
 - No award gives back more than it disbursed, or pays late more than is pending.
@@ -221,9 +231,8 @@ For records that are accepted:
   makes the school return more, either in all or to any award.
 
 [src/trial_harms.stet](src/trial_harms.stet) does the same for trials:
-- A student pays no tuition for a course with a trial, if no more than that many dates have gone by
-  from its first through the effective date, not counting leave. That long breaks don't count either
-  is proved only from the rules.
+- A student who withdraws within a course's first `trial_days` days, not counting leave, pays no
+  tuition for it. That long breaks don't count either is proved only in the first list above.
 - Adding or lengthening a trial never lowers the course's refund, or changes the days beside it. Any
   course whose own trial stays the same keeps its refund, its days and its drops.
 - A trial never changes the standing, the date to be back by, the effective date, the term's days,
