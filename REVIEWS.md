@@ -71,3 +71,69 @@ replaces the example's.
 9. **A student can be told to be back when they can't be.** With last attendance 10-16, Statistics II
    confirmed and leave from 10-17 to 12-11, they're "due back for Statistics II by 2026-10-26". With
    last attendance 12-01, leave from 12-04 to 12-20 and a break from 12-12, they're due on 12-20.
+
+## 2027-01-07, a second review, of 32b5b1b
+One more small bug, also in who's between modules. The code hasn't changed since the review above.
+
+### What was tried
+- 6,000 random records, of which about 4,100 were accepted. Each was run again in another year (from
+  1 to 9999), with its breaks and leaves cut into single days, and with its lists shuffled and its
+  dates given twice. No standing, date or amount changed.
+- Moving the last attendance later, a day at a time, for students who hadn't withdrawn. Some then
+  had: by the bug below, by case 10, or by attending on a leave's last day, as NOTES.md has it.
+- Overlapping modules, notices long after the last attendance, and leaves from outside the term.
+- About 80 odd values, such as exponents, escaped member names, a scale given twice and deep
+  nesting, and files reached through links and pipes. Each was read rightly or refused.
+- From a caller of the library, records and all four standings come back unchanged through JSON.
+- A scale of 10,000 steps on 100 courses in a four-year term (2 s), and one of 100 steps on eight
+  courses in a term that runs to 9999 (9 s).
+
+### Bug: a confirmation lapses before the module's first day of class
+Module B's dates open in a break, so its first class is on October 26. A student sits a late exam
+for A on October 19, and confirms B the next day:
+
+```json
+{"enrollment": {
+  "courses": [
+    {"name": "A", "dates": {"first": "2026-08-31", "last": "2026-10-16"}, "tuition": 750, "scale": "s"},
+    {"name": "B", "dates": {"first": "2026-10-19", "last": "2026-12-11"}, "tuition": 750, "scale": "s"}],
+  "breaks": [{"first": "2026-10-17", "last": "2026-10-25"}],
+  "scales": {"s": {"measured_over": "course", "steps": [{"through_percent": 10, "refund_percent": 100}]}}},
+ "departure": {"as_of": "2026-10-22", "last_attendance": "2026-10-19",
+  "confirmations": [{"course": "B", "on": "2026-10-20"}]}}
+```
+
+- **The right answer** is between modules, due back for B by 2026-10-26, with no refund. NOTES.md
+  says that a confirmation lapses when the module's first day of class passes or a notice is given,
+  and neither has happened. It also says that nobody has to attend during a break (rules 3 and 11).
+- **The program** says `Withdrew, effective 2026-10-19` and `Refund due: 750.00`. With the account in
+  examples/settled.json, the whole loan of 1732.00 goes back too. With the last attendance a day
+  earlier, or with B entered as beginning on October 26, it gives the right answer.
+
+It takes a last attendance from the module's first date up to the day before its first class. The
+same happens in a short break, to a no-show whose notice is on such a date, and to a student who
+attends on the last day of a leave that the module began in.
+
+### For the owner to decide
+These carry on from the nine above, and use the same records in the same way.
+
+10. **A student who has missed no class can be found to have withdrawn.** With no leave, last
+    attendance on Friday 09-04 and `as_of` 09-06, in the break, they withdrew and 2670.70 is refunded.
+    With leave on those days they'd be due back on 09-08. So it's unsafe to assess a student who isn't
+    known to have left, and nothing warns of that.
+11. **A notice can come at any time, even after the term.** With last attendance 09-23, 1950.70 is
+    refunded and 2778.06 of aid goes back. Add a notice on 2027-01-05, and all 87 days are completed,
+    nothing is refunded and all aid is earned, for 17 days attended.
+12. **A leave that the student never reached still dates their notice back.** With last attendance
+    09-01 and a notice on 11-15, the example's leave raises the refund from 0.00 to 1950.70, though
+    they had withdrawn before it began. A no-show with a notice on 10-30, and leave from 03-01 to
+    03-10 of the term before, "withdrew" on 03-10 and owes 130.00, where case 2 has 3280.80.
+13. **One day back from a long leave can be most of the term.** With leave from 09-14 to 12-09, a
+    student who doesn't come back gets 1950.70 and earns 14.9% of their aid. One who attends on 12-10
+    has completed 15 days of 16, gets 600.40 and earns all of it.
+14. **The allowed gap doesn't limit the wait while a full-term course runs,** and a confirmation can
+    be of any age. A student who confirmed Statistics II on 04-01, and attended only on 08-31, gets no
+    refund through 10-26. That's with no leave, and even with `allowed_gap_days` of 0.
+15. **A mistyped year in a notice or a confirmation is accepted too** (see case 1). With the notice on
+    2025-09-25, the student owes 827.36, and not 747.98. One who attends, gives notice and confirms
+    Statistics II on 10-16 is between modules, but has withdrawn if the confirmation says 2025.
