@@ -738,6 +738,58 @@ test "a trial never ends if the rest of its course is in a leave" with scenarios
   with_tool(() => expect_report(with_trial(away, "Statistics I", "7"), expected))
 }
 
+// Module A runs from August 31 to October 16. The student last attended on a day of 2026, and
+// confirmed module B on another.
+fn confirming_b(
+  dates: (Str, Str),
+  breaks: [(Str, Str)],
+  attended: Str,
+  confirmed_on: Str,
+  as_of: Str,
+) -> Text {
+  """
+    \{"enrollment": \{
+      "courses": [
+        \{"name": "A", "tuition": 750, "scale": "s", "dates": {span_json(("08-31", "10-16"))}},
+        \{"name": "B", "tuition": 750, "scale": "s", "dates": {span_json(dates)}}],
+      "breaks": [{breaks.map(rest => span_json(rest)).join(", ")}],
+      "scales": \{"s": \{"measured_over": "course",
+        "steps": [\{"through_percent": 10, "refund_percent": 100}]}}},
+     "departure": \{"as_of": "2026-{as_of}", "last_attendance": "2026-{attended}",
+      "confirmations": [\{"course": "B", "on": "2026-{confirmed_on}"}]}}
+    """
+}
+
+fn span_json(dates: (Str, Str)) -> Text {
+  "\{\"first\": \"2026-{dates.0}\", \"last\": \"2026-{dates.1}\"}"
+}
+
+fn b_opens_in_a_break(attended: Str, as_of: Str) -> Text {
+  confirming_b(("10-19", "12-11"), [("10-17", "10-25")], attended, "10-20", as_of)
+}
+
+test "a module that opens in a break is still ahead after a late exam" with scenarios {
+  expected = """
+    Not withdrawn: between modules, and due back for B by 2026-10-26
+    Days completed: 47 of 94 scheduled
+    """
+  input = each(b_opens_in_a_break("10-19", "10-22"), b_opens_in_a_break("10-25", "10-26"))
+  with_tool(() => expect_report(input, expected))
+}
+
+test "a student who stops on its first day of class has begun it" with scenarios {
+  expected = """
+    Withdrew, effective 2026-10-26
+    Days completed: 48 of 94 scheduled
+    Refund due: 750.00
+
+    Course   Days  Earned  Refund  Refund drops to
+    A       47/47  750.00    0.00  0.00 on 2026-09-04
+    B        1/47    0.00  750.00  0.00 on 2026-10-30
+    """
+  with_tool(() => expect_report(b_opens_in_a_break("10-26", "10-26"), expected))
+}
+
 test "a missing file or a wrong option exits with 2" with scenarios {
   with_tool(() => {
     expect run_command("x")

@@ -60,6 +60,20 @@ test "a confirmation lapses once the module's first counted day is missed" {
   expect late_start.awaits(confirmed_as_of("11-05")) == "nothing"
 }
 
+test "a module is begun on its first day of class, even if the student is on leave then" {
+  enrollment = Enrollment {
+    ..two_modules(),
+    breaks: [span("11-01", "11-02")],
+    leaves: [span("11-03", "11-10")],
+  }
+
+  confirmed = [("Biology", "11-05")]
+  expect enrollment.awaits(departure("11-05", "11-02", confirmed: confirmed)) == "Biology"
+  expect enrollment.awaits(departure("11-05", none, ["11-02"], confirmed)) == "Biology"
+  expect enrollment.awaits(departure("11-05", "11-03", confirmed: confirmed)) == "nothing"
+  expect enrollment.awaits(departure("11-05", none, ["11-03"], confirmed)) == "nothing"
+}
+
 test "only a notice from a later day takes back a confirmation" {
   expect two_modules().awaits(confirmed_as_of("10-05", [each("09-24", "09-25")])) == "Biology"
   expect two_modules().awaits(confirmed_as_of("10-05", ["09-24", "09-26"])) == "nothing"
