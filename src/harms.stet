@@ -363,6 +363,74 @@ proof fn meeting_days_have_class(enrollment: Enrollment) {
   }
 }
 
+// There had been a class on one of the course's dates by the time that the student stopped.
+spec fn had_met(enrollment: Enrollment, departure: Departure, course: Course) -> Bool {
+  any day: Day {
+    course.dates.run().has(day)
+      and day <= standing.stopped_day(departure)
+      and has_class_on(enrollment, day)
+  }
+}
+
+// The module's first date is within the allowed gap of the day that the student stopped, or of the
+// end of a course that had met.
+spec fn is_soon_enough(enrollment: Enrollment, departure: Departure, later: Course) -> Bool {
+  first = later.dates.run().first
+  first - standing.stopped_day(departure) <= enrollment.allowed_gap_days
+    or any course in enrollment.courses {
+      had_met(enrollment, departure, course)
+        and first - course.dates.run().last <= enrollment.allowed_gap_days
+    }
+}
+
+proof fn begun_courses_had_met(enrollment: Enrollment, departure: Departure) {
+  require every course in enrollment.courses { rules.has_class_day(enrollment, course) }
+  claim every course in enrollment.courses {
+    rules.has_begun(enrollment, course, standing.stopped_day(departure))
+      == had_met(enrollment, departure, course)
+  }
+
+  meeting_days_have_class(enrollment)
+}
+
+// A student who has confirmed a module that's soon enough, and has given no notice since, isn't
+// withdrawn until they miss a class from its first date on. Once that date has passed, it takes a
+// `class` that's still to come, outside their leave.
+pub proof fn a_confirmed_student_is_waited_for(
+  enrollment: Enrollment,
+  departure: Departure,
+  later: Course,
+  class: Day,
+) {
+  require enrollment.courses.has(later), not had_met(enrollment, departure, later)
+  require is_soon_enough(enrollment, departure, later)
+  require any confirmation in departure.confirmations {
+    confirmation.course == later.name
+      and every notice in departure.notices { notice <= confirmation.on }
+  }
+
+  require misses_nothing(enrollment, later.dates.run().first - 1, departure.as_of.day_number())
+  require departure.as_of <= later.dates.first
+    or (has_class_on(enrollment, class)
+      and departure.as_of.day_number() <= class
+      and every leave in enrollment.leaves { not leave.run().has(class) })
+  claim if assess(enrollment, departure) returns found { found.standing is not :withdrew(_) }
+
+  if rules.fit_the_term(enrollment, departure) {
+    meeting_days_have_class(enrollment)
+    begun_courses_had_met(enrollment, departure)
+    prove rules.is_confirmed_within_gap(enrollment, departure, later)
+    first = later.dates.run().first
+    today = departure.as_of.day_number()
+    prove every day in first..today { not rules.is_expected_in_class(enrollment, day) }
+    prove today <= first or rules.is_expected_in_class(enrollment, class)
+    meetings = enrollment.meetings()
+    due = standing.due_at(later, meetings)
+    standing.first_day_back_is_listed(enrollment, meetings, first, first, due)
+    prove rules.is_awaited(enrollment, departure, later, due)
+  }
+}
+
 // So all that's claimed above of records without an account holds with one too.
 pub proof fn an_account_only_adds_a_settlement(
   enrollment: Enrollment,

@@ -166,6 +166,14 @@ fn Case.end_of_holding_leave(self, stopped: Int) -> Int? {
   end
 }
 
+fn Case.has_begun(self, class: Class, stopped: Int) -> Bool {
+  for day in class.days.first..=class.days.last {
+    if @meets_on(day) { return stopped >= day }
+  }
+
+  panic("a class that never meets is refused")
+}
+
 fn Case.standing(self, stopped: Int, left: Int) -> Standing {
   if @attended is not none and not @meets_from(stopped + 1) { return :finished }
 
@@ -173,9 +181,10 @@ fn Case.standing(self, stopped: Int, left: Int) -> Standing {
     confirmed = @days_confirmed(class).max() else continue
     first = class.days.first
     is_near = first - stopped <= @gap
-      or @classes.any(begun => begun.days.first <= stopped and first - begun.days.last <= @gap)
+      or @classes.any(begun => @has_begun(begun, stopped) and first - begun.days.last <= @gap)
     due = @first_day_back(first) else first
-    if first > stopped and is_near and @today <= due and not @notices.any(day => day > confirmed) {
+    is_taken_back = @notices.any(day => day > confirmed)
+    if not @has_begun(class, stopped) and is_near and @today <= due and not is_taken_back {
       return :between_modules(NextModule { course: class.name, return_by: date_of(due) })
     }
   }

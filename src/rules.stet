@@ -240,8 +240,18 @@ pub spec fn is_first_day_back(enrollment: Enrollment, from: Int, otherwise: Int,
   }
 }
 
-// The student has confirmed the course, and has given no notice since. It begins after they
-// stopped, and within the allowed gap of that day or of the end of a course that they had begun.
+// Classes had met on one of the course's dates by the day `stopped`, even if that was in a leave.
+pub spec fn has_begun(enrollment: Enrollment, course: Course, stopped: Int) -> Bool {
+  any day: Day {
+    course.dates.first.day_number() <= day <= course.dates.last.day_number()
+      and day <= stopped
+      and is_meeting_day(enrollment, day)
+  }
+}
+
+// The student has confirmed a course that they hadn't begun, and has given no notice since. Its
+// first date is within the allowed gap of the day that they stopped, or of the end of a course that
+// they had begun.
 pub spec fn is_confirmed_within_gap(
   enrollment: Enrollment,
   departure: Departure,
@@ -249,14 +259,14 @@ pub spec fn is_confirmed_within_gap(
 ) -> Bool {
   stopped = stopped_day(departure)
   first = course.dates.first.day_number()
-  stopped < first
+  not has_begun(enrollment, course, stopped)
     and (any confirmation in departure.confirmations {
       confirmation.course == course.name and every notice in departure.notices {
         notice.day_number() <= confirmation.on.day_number()
       }
     })
     and (first - stopped <= enrollment.allowed_gap_days or any begun in enrollment.courses {
-      begun.dates.first.day_number() <= stopped
+      has_begun(enrollment, begun, stopped)
         and first - begun.dates.last.day_number() <= enrollment.allowed_gap_days
     })
 }

@@ -93,29 +93,9 @@ pub fn has_finished(departure: Departure, meetings: Calendar) -> Bool {
     and meetings.class_days.all(day => day <= attended.day_number())
 }
 
-// The student has confirmed a later module that hasn't begun, and has given no notice since. It
-// begins within the allowed gap of their last attendance, or of the end of a course they had begun.
-pub spec fn is_confirmed_in_time(enrollment: Enrollment, departure: Departure) -> Bool {
-  stopped = stopped_day(departure)
-  any later in enrollment.courses, confirmation in departure.confirmations {
-    first = later.dates.first.day_number()
-    confirmation.course == later.name
-      and stopped < first
-      and departure.as_of.day_number() <= first
-      and (every notice in departure.notices {
-        notice.day_number() <= confirmation.on.day_number()
-      })
-      and (first - stopped <= enrollment.allowed_gap_days or any left in enrollment.courses {
-        left.dates.first.day_number() <= stopped
-          and first - left.dates.last.day_number() <= enrollment.allowed_gap_days
-      })
-  }
-}
-
 // The earliest confirmed module that the student can still come back for.
 pub fn next_module(enrollment: Enrollment, departure: Departure, meetings: Calendar) -> Course? {
   proved require meetings == enrollment.meetings()
-  claim if is_confirmed_in_time(enrollment, departure) { result is not none }
   claim if result is some(next) {
     enrollment.courses.has(next)
       and rules.is_awaited(enrollment, departure, next, due_at(next, meetings))
@@ -301,7 +281,7 @@ fn whole_leaves(enrollment: Enrollment) -> List<Run> {
   merged
 }
 
-proof fn first_day_back_is_listed(
+pub proof fn first_day_back_is_listed(
   enrollment: Enrollment,
   meetings: Calendar,
   from: Int,

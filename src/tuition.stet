@@ -65,9 +65,6 @@ pub fn assess(
   }
 
   claim if succeeds { is_standing_of(result.standing, enrollment, departure) }
-  claim if succeeds and standing.is_confirmed_in_time(enrollment, departure) {
-    result.standing is not :withdrew(_)
-  }
 
   // Each course is listed in order, with the refund and the drops that the rules give it.
   claim if succeeds and result.standing is :withdrew(withdrawal) {
