@@ -9,7 +9,8 @@
 ## Rules that must always hold
 1. A date counts once, however many courses cover it.
 2. A day in a long break is in neither the completed count nor the scheduled count.
-3. A student who's confirmed for a later module within the allowed gap hasn't withdrawn.
+3. A student who's confirmed for a later module within the allowed gap hasn't withdrawn before
+   they're due there, even if it opens in a break.
 4. Leaving later never increases a course's refund.
 5. A refund is what the course's scale gives, unless the course has a trial that isn't over. It's
    never negative, and never more than its tuition.

@@ -61,6 +61,8 @@ Some cases have to be entered in a certain way:
   for a later module within the allowed gap (`between_modules`), or are on leave (`on_leave`). If
   they aren't back by the date given, a later assessment finds that they withdrew, unless another
   confirmed module or a leave applies by then. The first of those three that fits is given.
+- **A course is begun** if the student stopped on or after the first of its dates on which classes
+  meet, even if they're on leave that day. Until then it's a later module.
 - **A leave holds off a withdrawal,** whether or not it has begun by `as_of`, if it ends after the
   last attendance, begins no later than the last class day, and the student misses at most six days
   before it. A missed day is one after the last attendance on which classes meet and that's in no
@@ -188,8 +190,6 @@ These are proved of `assess`, for all records. The claims are in terms of
   and in NOTES.md, except for where the allowed gap begins. NOTES.md has it run from the end of the
   courses that the student had begun. What's proved is that it runs from then or from the day that
   they stopped, whichever is later (see [REVIEWS.md](REVIEWS.md)).
-- **A student who's confirmed** for a later module within the allowed gap hasn't withdrawn, up to
-  the day that they're due there, unless they've given notice since confirming.
 - **Each course's refund** is its whole tuition if it has a trial that isn't over. Otherwise it's
   what its own scale gives on its own tuition, over the days that the scale asks for, to the cent.
   It's between zero and the tuition, the rest is earned, and the total is the refunds' sum.
@@ -211,6 +211,9 @@ For records that are accepted:
   withdrawn during it.
 - A course that was attended to its end, with no leave during it, gets nothing back from a scale
   that's measured over it and whose steps stop short of 100 percent.
+- A student who's confirmed for a later module within the allowed gap, and has given no notice
+  since, isn't withdrawn until they miss a class from its first date on. Once that date has passed,
+  there has to be a class still to come outside their leave.
 - The date to be back by is never before `as_of`.
 - Unless a course is wholly inside a break, a student who missed nothing but breaks has finished.
   Nor is anyone then due back during a break, as long as there's a later class that's outside their

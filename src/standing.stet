@@ -127,20 +127,18 @@ pub fn next_module(enrollment: Enrollment, departure: Departure, meetings: Calen
   }
 
   stopped = stopped_day(departure)
-  gap_start = end_of_begun_courses(enrollment.courses, stopped)
+  gap_start = end_of_begun_courses(enrollment, stopped, meetings)
   awaited = enrollment.courses.filter(course => {
-    first = course.dates.first.day_number()
-    first > stopped
-      and first - gap_start <= enrollment.allowed_gap_days
+    not has_begun(course, stopped, meetings)
+      and course.dates.first.day_number() - gap_start <= enrollment.allowed_gap_days
       and is_confirmed(departure, course)
       and departure.as_of.day_number() <= due_at(course, meetings)
   })
 
   prove every course in enrollment.courses {
-    first = course.dates.first.day_number()
     rules.is_confirmed_within_gap(enrollment, departure, course)
-      == (first > stopped
-        and first - gap_start <= enrollment.allowed_gap_days
+      == (not has_begun(course, stopped, meetings)
+        and course.dates.first.day_number() - gap_start <= enrollment.allowed_gap_days
         and is_confirmed(departure, course))
   }
 
@@ -175,21 +173,29 @@ proof fn filter_keeps_order(courses: [Course], keeps: fn(Course) -> Bool, kept: 
   }
 }
 
+// A course is begun on its first day of class, whether or not the student is on leave that day.
+fn has_begun(course: Course, stopped: Day, meetings: Calendar) -> Bool {
+  claim result == any day in meetings.class_days { course.dates.run().has(day) and day <= stopped }
+
+  run = course.dates.run()
+  run.first <= stopped and meetings.has_class_during(Run { ..run, last: min(run.last, stopped) })
+}
+
 // The end of the courses that had begun by `stopped`, or that day itself if they're all over.
-fn end_of_begun_courses(courses: [Course], stopped: Day) -> Day {
+fn end_of_begun_courses(enrollment: Enrollment, stopped: Day, meetings: Calendar) -> Day {
+  proved require meetings == enrollment.meetings()
   claim result >= stopped
-  claim result == stopped or any course in courses {
-    course.dates.first.day_number() <= stopped and result == course.dates.last.day_number()
+  claim result == stopped or any course in enrollment.courses {
+    rules.has_begun(enrollment, course, stopped) and result == course.dates.last.day_number()
   }
 
-  claim every course in courses {
-    if course.dates.first.day_number() <= stopped { result >= course.dates.last.day_number() }
+  claim every course in enrollment.courses {
+    if rules.has_begun(enrollment, course, stopped) { result >= course.dates.last.day_number() }
   }
 
   var end = stopped
-  for course in courses {
-    run = course.dates.run()
-    if run.first <= stopped { end = max(end, run.last) }
+  for course in enrollment.courses {
+    if has_begun(course, stopped, meetings) { end = max(end, course.dates.last.day_number()) }
   }
 
   end
