@@ -790,6 +790,46 @@ test "a student who stops on its first day of class has begun it" with scenarios
   with_tool(() => expect_report(b_opens_in_a_break("10-26", "10-26"), expected))
 }
 
+// The example as of January 6, 2027, for a student who last attended on a day of 2026.
+fn example_after_the_term(attended: Str, notice: Str) -> Text {
+  dates = "\"2027-01-06\", \"last_attendance\": \"2026-{attended}\", \"notices\": [\"{notice}\"]"
+  example.replace(example_dates, dates)
+}
+
+test "a notice after the term is refused, and doesn't wipe out the refund" with scenarios {
+  with_tool(() => {
+    expect run_command("", input: example_after_the_term("09-23", "2027-01-05")) == CommandResult {
+      exit_code: 1,
+      stderr: "tuition: the notice on 2027-01-05 is after every course has ended\n",
+    }
+  })
+}
+
+test "it's accepted from a student who finished" with scenarios {
+  expected = "Not withdrawn: finished the term\nDays completed: 87 of 87 scheduled"
+  with_tool(() => expect_report(example_after_the_term("12-11", "2027-01-05"), expected))
+}
+
+test "and from one who never came back from a leave" with scenarios {
+  expected = """
+    Withdrew, effective 2026-12-15
+    Days completed: 86 of 94 scheduled
+    Refund due: 0.00
+
+    Course          Days   Earned  Refund  Refund drops to
+    Writing        86/94  1800.00    0.00  1620.00 on 2026-08-31
+                                           900.00 on 2026-09-09
+                                           450.00 on 2026-09-23
+                                           0.00 on 2026-10-17
+    Statistics I   47/47   750.50    0.00  300.20 on 2026-09-04
+                                           0.00 on 2026-09-23
+    Statistics II  30/38   750.50    0.00  300.20 on 2026-10-29
+                                           0.00 on 2026-11-14
+    """
+  input = with_leaves(example_after_the_term("12-03", "2026-12-15"), [("2026-12-04", "2026-12-20")])
+  with_tool(() => expect_report(input, expected))
+}
+
 test "a missing file or a wrong option exits with 2" with scenarios {
   with_tool(() => {
     expect run_command("x")
