@@ -431,6 +431,48 @@ pub proof fn a_confirmed_student_is_waited_for(
   }
 }
 
+// `class` is the term's last day of class. Unless the student finished, or gave a notice between
+// then and the end of their courses, it's after the effective date or in a leave. So a notice after
+// every course has ended can't complete it.
+pub proof fn a_late_notice_never_completes_the_term(
+  enrollment: Enrollment,
+  departure: Departure,
+  class: Day,
+) {
+  require has_class_on(enrollment, class)
+  require every day: Day {
+    if has_class_on(enrollment, day) { day <= class }
+  }
+
+  require every notice in departure.notices {
+    notice.day_number() < class or every course in enrollment.courses { course.dates.last < notice }
+  }
+
+  claim if assess(enrollment, departure) returns found and found.standing is not :finished {
+    found.days_completed < found.days_scheduled
+      and if found.standing is :withdrew(withdrawal) {
+        withdrawal.effective_date.day_number() < class
+          or any leave in enrollment.leaves { leave.run().has(class) }
+      }
+  }
+
+  if rules.are_sound(enrollment, departure) and not rules.has_finished(enrollment, departure) {
+    meeting_days_have_class(enrollment)
+    left = standing.effective_day(enrollment, departure)
+    prove if departure.last_attendance is some(attended) { attended.day_number() < class }
+
+    // Only a leave without a return lets such a notice in, and it's dated back to that leave.
+    prove class > left or rules.stayed_away(enrollment, departure)
+    prove every day in class..=left { rules.is_in_leave(enrollment, day) }
+    prove class > left or any leave in enrollment.leaves { leave.run().has(class) }
+    prove rules.is_to_come(enrollment, enrollment.courses, left, class)
+    term = enrollment.calendar_of(enrollment.courses)
+    counts_are_of_dates(enrollment, enrollment.courses, term, left)
+    prove term.class_days.has(class)
+    prove term.progress_on(left).remaining > 0
+  }
+}
+
 // So all that's claimed above of records without an account holds with one too.
 pub proof fn an_account_only_adds_a_settlement(
   enrollment: Enrollment,

@@ -166,6 +166,8 @@ fn Case.end_of_holding_leave(self, stopped: Int) -> Int? {
   end
 }
 
+fn Case.has_finished(self) -> Bool { @attended is some(day) and not @meets_from(day + 1) }
+
 fn Case.has_begun(self, class: Class, stopped: Int) -> Bool {
   for day in class.days.first..=class.days.last {
     if @meets_on(day) { return stopped >= day }
@@ -175,7 +177,7 @@ fn Case.has_begun(self, class: Class, stopped: Int) -> Bool {
 }
 
 fn Case.standing(self, stopped: Int, left: Int) -> Standing {
-  if @attended is not none and not @meets_from(stopped + 1) { return :finished }
+  if @has_finished() { return :finished }
 
   for class in @classes.sorted_by(class => class.days.first) {
     confirmed = @days_confirmed(class).max() else continue
@@ -279,6 +281,15 @@ fn Case.settlement(self, account: Account, left: Int) -> Settlement {
   }
 }
 
+fn Case.notice_after_the_term(self) -> Int? {
+  first = try @notices.min()
+  if @classes.all(class => class.days.last < first) { first } else { none }
+}
+
+fn Case.stayed_away(self) -> Bool {
+  @leaves_ahead(@attended else -1).any(((leave, _)) => @meets_from(leave.first))
+}
+
 // A refusal may name any one of these.
 fn Case.mistakes(self) -> List<Problem> {
   var found = List<Problem>()
@@ -296,6 +307,10 @@ fn Case.mistakes(self) -> List<Problem> {
 
   if @attended is some(day) and not @classes.any(class => class.days.first <= day) {
     found.push(:early_attendance(date_of(day)))
+  }
+
+  if @notice_after_the_term() is some(day) and not @has_finished() and not @stayed_away() {
+    found.push(:late_notice(date_of(day)))
   }
 
   found
@@ -482,6 +497,7 @@ fn Case.rarities(self) -> List<Text> {
     return @mistakes().map(mistake => match mistake {
       :no_class_days => "no class days"
       :course_in_long_break(_) => "all in a long break"
+      :late_notice(_) => "a notice after the term"
       else => "attended before the term"
     })
   }
@@ -489,6 +505,12 @@ fn Case.rarities(self) -> List<Text> {
   var found = List<Text>()
   if @notices.min() is some(notice) and @effective_day(notice) < notice {
     found.push("a notice after a leave with no return")
+  }
+
+  if @notice_after_the_term() is not none {
+    found.push(
+      if @has_finished() { "finished, then a notice" } else { "stayed away past the term" }
+    )
   }
 
   for class in @classes {
@@ -550,7 +572,7 @@ test "the cases reach the edges of steps and cents, and the rarer orders of even
     for rarity in Set.of(case.rarities()) { seen.increment(rarity) }
   }
 
-  expect seen.size == 17 and seen.all((_, count) => count >= 10)
+  expect seen.size == 20 and seen.all((_, count) => count >= 10)
 }
 
 // The same, for the rare things in a settlement.

@@ -96,6 +96,7 @@ pub type Problem =
   | unknown_course(Text)
   | future_date(Date)
   | early_attendance(Date)
+  | late_notice(Date)
   | tuition_too_large
   | repeated_award(Text)
   | amounts_too_large
@@ -111,6 +112,7 @@ Problem is Shown {
       :unknown_course(name) => "a confirmation is for \"{name}\", which isn't one of the courses"
       :future_date(date) => "an attendance, notice or confirmation on {date} is later than as_of"
       :early_attendance(date) => "the last attendance on {date} is before any course begins"
+      :late_notice(date) => "the notice on {date} is after every course has ended"
       :tuition_too_large => "the tuition is too large to add up"
       :repeated_award(name) => "two awards are named \"{name}\""
       :amounts_too_large => "the account's amounts are too large to add up"

@@ -2,6 +2,7 @@
 //
 // A slip in code that a rule called would be in the rule too. So these call only std,
 // `Span.run` and `stopped_day`, whose own claims say exactly what they return.
+import time { Date }
 import ./calendar { all_days }
 import ./records { Account, Award, Course, Departure, Enrollment, Kind, Problem }
 import ./scales { Scale }
@@ -36,6 +37,7 @@ pub spec fn has_problem(enrollment: Enrollment, departure: Departure, problem: P
     :early_attendance(date) => departure.last_attendance == date
       and courses.size > 0
       and every course in courses { date < course.dates.first }
+    :late_notice(date) => is_late_notice(enrollment, departure, date)
     :tuition_too_large => courses.sum(course => course.tuition.units) > Int.max_value()
     :repeated_award(_) | :amounts_too_large => false  // Only an account can have these.
   }
@@ -71,7 +73,8 @@ pub spec fn is_sound_account(enrollment: Enrollment, account: Account) -> Bool {
     and all_cents(enrollment, account) <= Int.max_value()
 }
 
-// The records have none of those mistakes, leaving aside those of `fit_the_term`.
+// The records have none of those mistakes, leaving aside a late notice and those of
+// `fit_the_term`.
 pub spec fn fit_together(enrollment: Enrollment, departure: Departure) -> Bool {
   courses = enrollment.courses
   (every later in 0..courses.size, earlier in 0..later {
@@ -114,8 +117,33 @@ pub spec fn fit_the_term(enrollment: Enrollment, departure: Departure) -> Bool {
     }
 }
 
+// It's the first notice, and is after every course has ended. The student neither finished nor
+// stayed away after a leave.
+pub spec fn is_late_notice(enrollment: Enrollment, departure: Departure, notice: Date) -> Bool {
+  departure.notices.has(notice)
+    and (every other in departure.notices { notice <= other })
+    and (every course in enrollment.courses { course.dates.last < notice })
+    and not has_finished(enrollment, departure)
+    and not stayed_away(enrollment, departure)
+}
+
+// The student never came back from a leave that began no later than the last meeting day.
+pub spec fn stayed_away(enrollment: Enrollment, departure: Departure) -> Bool {
+  any leave: Run {
+    is_whole_leave(enrollment, leave)
+      and (if departure.last_attendance is some(attended) { attended.day_number() < leave.last })
+      and any day: Day { leave.first <= day and is_meeting_day(enrollment, day) }
+  }
+}
+
+pub spec fn has_no_late_notice(enrollment: Enrollment, departure: Departure) -> Bool {
+  every notice in departure.notices { not is_late_notice(enrollment, departure, notice) }
+}
+
 pub spec fn are_sound(enrollment: Enrollment, departure: Departure) -> Bool {
-  fit_together(enrollment, departure) and fit_the_term(enrollment, departure)
+  fit_together(enrollment, departure)
+    and fit_the_term(enrollment, departure)
+    and has_no_late_notice(enrollment, departure)
 }
 
 pub spec fn is_in_long_break(enrollment: Enrollment, day: Int) -> Bool {
