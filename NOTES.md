@@ -32,6 +32,8 @@
 19. A trial never lowers a refund, or changes another course's.
 20. A trial never changes the standing, the effective date, the days, or the aid that's earned or
     returned.
+21. A notice given after every course has ended never makes the term's last day of class count as
+    completed, unless the student finished.
 
 ## Other rules
 The spec is a short brief. Where it's silent, the program mostly follows the US rule for returning

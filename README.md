@@ -47,7 +47,11 @@ Some cases have to be entered in a certain way:
   of its days could count. Shorten the break, or assess that session as its own term.
 - **For a student who came back early from a leave,** shorten the leave. Otherwise the days that
   they attended during it aren't charged.
-- **For a student who never came,** enter a notice that's dated before the first class.
+- **For a student who never came,** enter a notice that's dated before the first course's first
+  date.
+- **Leave out a notice that was given after every course had ended.** As the first notice, it would
+  complete the term, so it's refused. It's accepted only if the student finished, or never came back
+  from a leave that began no later than the last day on which classes meet.
 
 ## How it decides
 - **Days.** Each calendar day that any course covers counts once, weekends included. Breaks that
@@ -178,6 +182,8 @@ These are proved of `assess`, for all records. The claims are in terms of
   - two courses, or two awards, share a name
   - a scale or a confirmed course is unknown
   - a date in the departure is later than `as_of`, or the last attendance is before every course
+  - the first notice is after every course has ended, and the student neither finished nor stayed
+    away after a leave that began by the last day of class
   - there's no course, or a course has no day outside the long breaks
   - a trial isn't shorter than its course
   - the tuition and the account's amounts are too large to add up
@@ -209,6 +215,9 @@ For records that are accepted:
   still.
 - A student who never came back from a leave gets at least as much tuition back as if they had
   withdrawn during it.
+- A notice after every course has ended never completes the last day of class for a student who
+  hasn't finished. Unless another notice falls between that day and the end of the courses, it's
+  after the effective date or in a leave, and fewer days are completed than scheduled.
 - A course that was attended to its end, with no leave during it, gets nothing back from a scale
   that's measured over it and whose steps stop short of 100 percent.
 - A student who's confirmed for a later module within the allowed gap, and has given no notice

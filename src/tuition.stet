@@ -99,12 +99,14 @@ pub fn assess(
   records.check(enrollment, departure)
   term = enrollment.calendar_of(enrollment.courses)
   records.check_term(enrollment, departure, term)
+  meetings = enrollment.meetings()
+  standing.check_notice(enrollment, departure, meetings)
   if account is some(given) { records.check_account(enrollment, given) }
 
   effective = standing.effective_day(enrollment, departure)
   proof counts_are_of_dates(enrollment, enrollment.courses, term, effective)
   progress = term.progress_on(effective)
-  found = standing_of(enrollment, departure, term)
+  found = standing_of(enrollment, departure, term, meetings)
   settlement = if found is :withdrew(withdrawal) and account is some(given) {
     some(settlement_for(withdrawal, given, enrollment, departure, term))
   } else {
@@ -160,12 +162,16 @@ fn settlement_for(
   accounts.settle(account, term, leaving)
 }
 
-fn standing_of(enrollment: Enrollment, departure: Departure, term: Calendar) -> Standing {
+fn standing_of(
+  enrollment: Enrollment,
+  departure: Departure,
+  term: Calendar,
+  meetings: Calendar,
+) -> Standing {
   proved require term == enrollment.calendar_of(enrollment.courses)
+  proved require meetings == enrollment.meetings()
   proved require rules.fit_together(enrollment, departure)
   claim is_standing_of(result, enrollment, departure)
-
-  meetings = enrollment.meetings()
 
   // The calendar lists every meeting day, so the code and the rule ask about the same days.
   prove standing.has_finished(departure, meetings) == rules.has_finished(enrollment, departure)

@@ -92,6 +92,27 @@ test "a student who attends to the end has finished" {
     == Assessment { standing: :finished, days_completed: 60, days_scheduled: 60 }
 }
 
+test "the first notice is refused from the day after the last course's last date" {
+  enrollment = Enrollment { ..two_modules(), breaks: [span("11-26", "12-10")] }
+  in_time = departure("12-05", "09-10", ["12-05", "11-30"])
+  expect assess(enrollment, in_time).withdrawal().effective_date == date("11-30")
+
+  notices = ["12-05", "12-01"]
+  late = each(departure("12-05", "09-10", notices), departure("12-05", none, notices))
+  expect assess(enrollment, late) fails :late_notice(day) and day == date("12-01")
+}
+
+test "it's let in by a leave that began by the last class, if the student never came back" {
+  enrollment = Enrollment { ..two_modules(), breaks: [span("11-29", "11-30")] }
+  student = departure("12-20", "09-10", ["12-20"])
+  leaves: List<Span> =
+    each([span("11-28", "12-05")], [span("11-29", "12-05"), span("11-28", "11-28")])
+  expect assess(Enrollment { ..enrollment, leaves }, student).counts() == (57, 60)
+
+  useless = each(span("11-29", "12-05"), span("09-05", "09-10"))
+  expect assess(Enrollment { ..enrollment, leaves: [useless] }, student) fails :late_notice(_)
+}
+
 test "a student whose module begins in a short break is due when the break is over" {
   enrollment = Enrollment { ..two_modules(), breaks: [span("11-01", "11-03")] }
   confirmed = [("Biology", "09-30")]
