@@ -830,6 +830,34 @@ test "and from one who never came back from a leave" with scenarios {
   with_tool(() => expect_report(input, expected))
 }
 
+test "a late exam doesn't stretch the allowed gap" with scenarios {
+  expected = """
+    Withdrew, effective 2026-10-19
+    Days completed: 47 of 63 scheduled
+    Refund due: 750.00
+
+    Course   Days  Earned  Refund  Refund drops to
+    A       47/47  750.00    0.00  0.00 on 2026-09-04
+    B        0/16    0.00  750.00  0.00 on 2026-12-04
+    """
+  input = confirming_b(("12-03", "12-18"), [], "10-19", "10-21", "10-25")
+  with_tool(() => expect_report(input, expected))
+}
+
+test "nor does attending in the break that the later module opens in" with scenarios {
+  expected = """
+    Withdrew, effective 2026-12-03
+    Days completed: 47 of 59 scheduled
+    Refund due: 750.00
+
+    Course   Days  Earned  Refund  Refund drops to
+    A       47/47  750.00    0.00  0.00 on 2026-09-04
+    B        0/12    0.00  750.00  0.00 on 2026-12-08
+    """
+  input = confirming_b(("12-03", "12-18"), [("11-30", "12-06")], "12-03", "10-21", "12-04")
+  with_tool(() => expect_report(input, expected))
+}
+
 test "a missing file or a wrong option exits with 2" with scenarios {
   with_tool(() => {
     expect run_command("x")

@@ -51,6 +51,23 @@ test "the gap runs from the end of the module that was left, and includes its la
   expect Enrollment { ..two_modules(), allowed_gap_days: 31 }.awaits(student) == "nothing"
 }
 
+test "it runs from the day that the student stopped only if they had begun no course" {
+  enrollment = Enrollment {
+    ..two_modules(),
+    breaks: [span("09-01", "09-03")],
+    allowed_gap_days: 31,
+  }
+
+  confirmed = [("Biology", "10-20")]
+  begun =
+    each(departure("10-20", "10-15", [], confirmed), departure("10-20", none, ["10-15"], confirmed))
+  expect enrollment.awaits(begun) == "nothing"
+
+  not_begun = departure("10-20", "09-02", confirmed: confirmed)
+  expect Enrollment { ..enrollment, allowed_gap_days: 60 }.awaits(not_begun) == "Biology"
+  expect Enrollment { ..enrollment, allowed_gap_days: 59 }.awaits(not_begun) == "nothing"
+}
+
 test "a confirmation lapses once the module's first counted day is missed" {
   expect two_modules().awaits(confirmed_as_of("11-01")) == "Biology"
   expect two_modules().awaits(confirmed_as_of("11-02")) == "nothing"
