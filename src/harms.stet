@@ -372,15 +372,16 @@ spec fn had_met(enrollment: Enrollment, departure: Departure, course: Course) ->
   }
 }
 
-// The module's first date is within the allowed gap of the day that the student stopped, or of the
-// end of a course that had met.
+// The module's first date is within the allowed gap of the end of a course that had met, or of the
+// day that the student stopped if none had.
 spec fn is_soon_enough(enrollment: Enrollment, departure: Departure, later: Course) -> Bool {
   first = later.dates.run().first
-  first - standing.stopped_day(departure) <= enrollment.allowed_gap_days
-    or any course in enrollment.courses {
-      had_met(enrollment, departure, course)
-        and first - course.dates.run().last <= enrollment.allowed_gap_days
-    }
+  (any course in enrollment.courses {
+    had_met(enrollment, departure, course)
+      and first - course.dates.run().last <= enrollment.allowed_gap_days
+  })
+    or (first - standing.stopped_day(departure) <= enrollment.allowed_gap_days
+      and every course in enrollment.courses { not had_met(enrollment, departure, course) })
 }
 
 proof fn begun_courses_had_met(enrollment: Enrollment, departure: Departure) {
@@ -429,6 +430,20 @@ pub proof fn a_confirmed_student_is_waited_for(
     standing.first_day_back_is_listed(enrollment, meetings, first, first, due)
     prove rules.is_awaited(enrollment, departure, later, due)
   }
+}
+
+// Nobody's refund waits on a module that had already met, or on one that's too far off.
+pub proof fn nobody_waits_beyond_the_gap(enrollment: Enrollment, departure: Departure) {
+  claim if assess(enrollment, departure) returns found
+      and found.standing is :between_modules(next) {
+    any later in enrollment.courses {
+      later.name == next.course
+        and not had_met(enrollment, departure, later)
+        and is_soon_enough(enrollment, departure, later)
+    }
+  }
+
+  if rules.fit_the_term(enrollment, departure) { begun_courses_had_met(enrollment, departure) }
 }
 
 // `class` is the term's last day of class. Unless the student finished, or gave a notice between

@@ -179,11 +179,12 @@ fn Case.has_begun(self, class: Class, stopped: Int) -> Bool {
 fn Case.standing(self, stopped: Int, left: Int) -> Standing {
   if @has_finished() { return :finished }
 
+  begun = @classes.filter(class => @has_begun(class, stopped))
+  gap_start = begun.map(class => class.days.last).max() else stopped
   for class in @classes.sorted_by(class => class.days.first) {
     confirmed = @days_confirmed(class).max() else continue
     first = class.days.first
-    is_near = first - stopped <= @gap
-      or @classes.any(begun => @has_begun(begun, stopped) and first - begun.days.last <= @gap)
+    is_near = first - gap_start <= @gap
     due = @first_day_back(first) else first
     is_taken_back = @notices.any(day => day > confirmed)
     if not @has_begun(class, stopped) and is_near and @today <= due and not is_taken_back {

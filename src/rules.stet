@@ -277,9 +277,21 @@ pub spec fn has_begun(enrollment: Enrollment, course: Course, stopped: Int) -> B
   }
 }
 
+// The day `first` is within the allowed gap of the end of a course that the student had begun. Only
+// if they had begun none is it measured from the day that they stopped.
+pub spec fn is_within_gap(enrollment: Enrollment, stopped: Int, first: Int) -> Bool {
+  if any course in enrollment.courses { has_begun(enrollment, course, stopped) } {
+    any course in enrollment.courses {
+      has_begun(enrollment, course, stopped)
+        and first - course.dates.last.day_number() <= enrollment.allowed_gap_days
+    }
+  } else {
+    first - stopped <= enrollment.allowed_gap_days
+  }
+}
+
 // The student has confirmed a course that they hadn't begun, and has given no notice since. Its
-// first date is within the allowed gap of the day that they stopped, or of the end of a course that
-// they had begun.
+// first date is within the allowed gap.
 pub spec fn is_confirmed_within_gap(
   enrollment: Enrollment,
   departure: Departure,
@@ -293,10 +305,7 @@ pub spec fn is_confirmed_within_gap(
         notice.day_number() <= confirmation.on.day_number()
       }
     })
-    and (first - stopped <= enrollment.allowed_gap_days or any begun in enrollment.courses {
-      has_begun(enrollment, begun, stopped)
-        and first - begun.dates.last.day_number() <= enrollment.allowed_gap_days
-    })
+    and is_within_gap(enrollment, stopped, first)
 }
 
 // The student is due back for the course on the day `due`, which hasn't passed.

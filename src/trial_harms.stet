@@ -110,10 +110,21 @@ proof fn trials_leave_the_next_module(one: Enrollment, other: Enrollment, depart
   claim first?.name == second?.name and first?.dates == second?.dates
 
   prove every day: Int {
-    rules.is_expected_in_class(one, day) == rules.is_expected_in_class(other, day)
+    rules.is_meeting_day(one, day) == rules.is_meeting_day(other, day)
+      and rules.is_expected_in_class(one, day) == rules.is_expected_in_class(other, day)
   } by {
     prove one.courses.map(course => course.dates.run())
       == other.courses.map(course => course.dates.run())
+  }
+
+  stopped = standing.stopped_day(departure)
+  prove every at in 0..one.courses.size {
+    rules.has_begun(one, one.courses[at], stopped)
+      == rules.has_begun(other, other.courses[at], stopped)
+  }
+
+  prove every day: Int {
+    rules.is_within_gap(one, stopped, day) == rules.is_within_gap(other, stopped, day)
   }
 
   prove every at in 0..one.courses.size {
