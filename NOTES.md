@@ -45,8 +45,7 @@ student aid (34 CFR 668.22). The owner has settled these choices:
   stops coming can get more back than one who stops on the same day and gives notice a week later.
 - A leave that the student never came back from doesn't shorten the term, and a notice that's given
   after it is dated back to its last day.
-- A break is long from five days, and the allowed gap is 45, unless the bursar gives others. The gap
-  runs from the end of the courses that the student had begun.
+- A break is long from five days, and the allowed gap is 45, unless the bursar gives others.
 - A confirmation lapses if the module's first day of class passes without the student, or if they
   give notice after confirming.
 - Attending during a leave is accepted. It doesn't shorten the leave, so those days aren't charged.

@@ -67,6 +67,8 @@ Some cases have to be entered in a certain way:
   confirmed module or a leave applies by then. The first of those three that fits is given.
 - **A course is begun** if the student stopped on or after the first of its dates on which classes
   meet, even if they're on leave that day. Until then it's a later module.
+- **The gap** runs from the latest last date of the courses that the student had begun to the later
+  module's first date. If they had begun none, it runs from the day that they stopped.
 - **A leave holds off a withdrawal,** whether or not it has begun by `as_of`, if it ends after the
   last attendance, begins no later than the last class day, and the student misses at most six days
   before it. A missed day is one after the last attendance on which classes meet and that's in no
@@ -193,9 +195,7 @@ These are proved of `assess`, for all records. The claims are in terms of
   earlier.
 - **A student has withdrawn** exactly when they haven't finished, aren't between modules and aren't
   on leave. Those three, the module that's named and the date to be back by are as described above
-  and in NOTES.md, except for where the allowed gap begins. NOTES.md has it run from the end of the
-  courses that the student had begun. What's proved is that it runs from then or from the day that
-  they stopped, whichever is later (see [REVIEWS.md](REVIEWS.md)).
+  and in NOTES.md.
 - **Each course's refund** is its whole tuition if it has a trial that isn't over. Otherwise it's
   what its own scale gives on its own tuition, over the days that the scale asks for, to the cent.
   It's between zero and the tuition, the rest is earned, and the total is the refunds' sum.
@@ -223,6 +223,7 @@ For records that are accepted:
 - A student who's confirmed for a later module within the allowed gap, and has given no notice
   since, isn't withdrawn until they miss a class from its first date on. Once that date has passed,
   there has to be a class still to come outside their leave.
+- Nobody is between modules for a course that they had begun, or one that's beyond the allowed gap.
 - The date to be back by is never before `as_of`.
 - Unless a course is wholly inside a break, a student who missed nothing but breaks has finished.
   Nor is anyone then due back during a break, as long as there's a later class that's outside their

@@ -156,7 +156,7 @@ pub fn next_module(enrollment: Enrollment, departure: Departure, meetings: Calen
   }
 
   stopped = stopped_day(departure)
-  gap_start = end_of_begun_courses(enrollment, stopped, meetings)
+  gap_start = end_of_begun_courses(enrollment, stopped, meetings) else stopped
   awaited = enrollment.courses.filter(course => {
     not has_begun(course, stopped, meetings)
       and course.dates.first.day_number() - gap_start <= enrollment.allowed_gap_days
@@ -210,24 +210,23 @@ fn has_begun(course: Course, stopped: Day, meetings: Calendar) -> Bool {
   run.first <= stopped and meetings.has_class_during(Run { ..run, last: min(run.last, stopped) })
 }
 
-// The end of the courses that had begun by `stopped`, or that day itself if they're all over.
-fn end_of_begun_courses(enrollment: Enrollment, stopped: Day, meetings: Calendar) -> Day {
+// The latest last date of the courses that had begun by `stopped`, if any had.
+fn end_of_begun_courses(enrollment: Enrollment, stopped: Day, meetings: Calendar) -> Day? {
   proved require meetings == enrollment.meetings()
-  claim result >= stopped
-  claim result == stopped or any course in enrollment.courses {
-    rules.has_begun(enrollment, course, stopped) and result == course.dates.last.day_number()
+  claim if result is some(end) {
+    any course in enrollment.courses {
+      rules.has_begun(enrollment, course, stopped) and end == course.dates.last.day_number()
+    }
   }
 
   claim every course in enrollment.courses {
-    if rules.has_begun(enrollment, course, stopped) { result >= course.dates.last.day_number() }
+    if rules.has_begun(enrollment, course, stopped) {
+      result is some(end) and end >= course.dates.last.day_number()
+    }
   }
 
-  var end = stopped
-  for course in enrollment.courses {
-    if has_begun(course, stopped, meetings) { end = max(end, course.dates.last.day_number()) }
-  }
-
-  end
+  begun = enrollment.courses.filter(course => has_begun(course, stopped, meetings))
+  begun.map(course => course.dates.last.day_number()).max()
 }
 
 // A notice takes back a confirmation from an earlier day.
