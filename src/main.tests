@@ -858,6 +858,16 @@ test "nor does attending in the break that the later module opens in" with scena
   with_tool(() => expect_report(input, expected))
 }
 
+test "a student whose leave takes up a confirmed module is due when it ends" with scenarios {
+  expected = """
+    Not withdrawn: between modules, and due back for Statistics II by 2026-12-11
+    Days completed: 47 of 94 scheduled
+    """
+  confirmation = `"confirmations": [{"course": "Statistics II", "on": "2026-10-16"}], "as_of"`
+  away = with_leaves(example_on("10-20", "10-16"), [("2026-10-17", "2026-12-11")])
+  with_tool(() => expect_report(away.replace(`"as_of"`, confirmation), expected))
+}
+
 test "a missing file or a wrong option exits with 2" with scenarios {
   with_tool(() => {
     expect run_command("x")

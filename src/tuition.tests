@@ -136,6 +136,27 @@ test "so is one whose leave runs into a short break" {
   expect assess(enrollment, departure("09-16", "09-05")).amounts() == "900.00 540.00"
 }
 
+test "with no class left outside their leave, they're due at the end of the one over the last" {
+  enrollment = Enrollment {
+    ..two_modules(),
+    breaks: [span("11-11", "11-12"), span("11-29", "11-30")],
+    leaves: [
+      span("12-07", "12-20"),
+      span("11-29", "12-05"),
+      span("11-13", "11-28"),
+      span("11-01", "11-10"),
+    ],
+  }
+
+  confirmed = [("Biology", "09-10")]
+  waiting = departure(each("10-15", "11-02", "12-05"), "09-10", confirmed: confirmed)
+  expect assess(enrollment, waiting).standing
+    == :between_modules(NextModule { course: "Biology", return_by: date("12-05") })
+
+  missed = assess(enrollment, departure("12-06", "09-10", confirmed: confirmed))
+  expect missed.withdrawal().effective_date == date("09-10")
+}
+
 test "a student who attends until a short break ends the term has finished" {
   enrollment = Enrollment { ..two_modules(), breaks: [span("11-29", "11-30")] }
   expect assess(enrollment, departure("12-05", "11-28")).standing == :finished
