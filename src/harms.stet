@@ -75,6 +75,29 @@ pub proof fn nobody_is_due_back_in_the_past(enrollment: Enrollment, departure: D
   }
 }
 
+// If the date to be back by is in a leave, the student has no leave on the day after it.
+pub proof fn nobody_is_due_back_before_their_leave_ends(
+  enrollment: Enrollment,
+  departure: Departure,
+) {
+  claim if assess(enrollment, departure) returns found {
+    match found.standing {
+      :between_modules(NextModule { return_by, .. }) | :on_leave(Leave { return_by }) =>
+        not is_away_on(enrollment, return_by.day_number())
+          or not is_away_on(enrollment, return_by.day_number() + 1)
+      :withdrew(_) | :finished => true
+    }
+  }
+
+  prove every day: Int {
+    is_away_on(enrollment, day) == rules.is_in_leave(enrollment, day)
+  }
+}
+
+spec fn is_away_on(enrollment: Enrollment, day: Int) -> Bool {
+  any leave in enrollment.leaves { leave.run().first <= day <= leave.run().last }
+}
+
 // A refund that's been paid isn't put in doubt by assessing the same records on a later date.
 pub proof fn waiting_never_changes_a_withdrawal(
   enrollment: Enrollment,
@@ -395,8 +418,8 @@ proof fn begun_courses_had_met(enrollment: Enrollment, departure: Departure) {
 }
 
 // A student who has confirmed a module that's soon enough, and has given no notice since, isn't
-// withdrawn until they miss a class from its first date on. Once that date has passed, it takes a
-// `class` that's still to come, outside their leave.
+// withdrawn until they miss a class from its first date on. It takes a `class` from that date on,
+// which is either still to come or in a leave that has lasted ever since.
 pub proof fn a_confirmed_student_is_waited_for(
   enrollment: Enrollment,
   departure: Departure,
@@ -411,10 +434,9 @@ pub proof fn a_confirmed_student_is_waited_for(
   }
 
   require misses_nothing(enrollment, later.dates.run().first - 1, departure.as_of.day_number())
-  require departure.as_of <= later.dates.first
-    or (has_class_on(enrollment, class)
-      and departure.as_of.day_number() <= class
-      and every leave in enrollment.leaves { not leave.run().has(class) })
+  require has_class_on(enrollment, class), later.dates.run().first <= class
+  require departure.as_of.day_number() <= class
+    or every day in class..=departure.as_of.day_number() { is_away_on(enrollment, day) }
   claim if assess(enrollment, departure) returns found { found.standing is not :withdrew(_) }
 
   if rules.fit_the_term(enrollment, departure) {
@@ -424,11 +446,12 @@ pub proof fn a_confirmed_student_is_waited_for(
     first = later.dates.run().first
     today = departure.as_of.day_number()
     prove every day in first..today { not rules.is_expected_in_class(enrollment, day) }
-    prove today <= first or rules.is_expected_in_class(enrollment, class)
-    meetings = enrollment.meetings()
-    due = standing.due_at(later, meetings)
-    standing.first_day_back_is_listed(enrollment, meetings, first, first, due)
-    prove rules.is_awaited(enrollment, departure, later, due)
+    prove every day: Int {
+      is_away_on(enrollment, day) == rules.is_in_leave(enrollment, day)
+    }
+
+    standing.not_overdue_until_a_class_is_missed(enrollment, first, today, class)
+    prove rules.is_between_modules(enrollment, departure)
   }
 }
 

@@ -142,6 +142,13 @@ fn Case.meets_from(self, first: Int) -> Bool {
   any day in first..horizon { @meets_on(day) }
 }
 
+fn Case.end_of_leave_over_last_class(self) -> Int {
+  var day = 0
+  while @meets_from(day + 1) { day += 1 }
+  while @is_on_leave(day + 1) { day += 1 }
+  day
+}
+
 // Each unbroken stretch of leave that ends after `stopped`, with the days missed before it.
 fn Case.leaves_ahead(self, stopped: Int) -> List<(Stretch, Int)> {
   var found = List<(Stretch, Int)>(), first = 0, missed = 0
@@ -185,7 +192,7 @@ fn Case.standing(self, stopped: Int, left: Int) -> Standing {
     confirmed = @days_confirmed(class).max() else continue
     first = class.days.first
     is_near = first - gap_start <= @gap
-    due = @first_day_back(first) else first
+    due = @first_day_back(first) else @end_of_leave_over_last_class()
     is_taken_back = @notices.any(day => day > confirmed)
     if not @has_begun(class, stopped) and is_near and @today <= due and not is_taken_back {
       return :between_modules(NextModule { course: class.name, return_by: date_of(due) })
@@ -553,10 +560,17 @@ fn Case.rarities(self) -> List<Text> {
         }
       }
     }
-    some(:between_modules(next)) => for (name, confirmed) in @confirmations {
-      if name == next.course and @notices.any(day => day > confirmed) {
-        found.push("confirmed again after a notice")
+    some(:between_modules(next)) => {
+      for (name, confirmed) in @confirmations {
+        if name == next.course and @notices.any(day => day > confirmed) {
+          found.push("confirmed again after a notice")
+        }
       }
+
+      first = @classes.first_where(class => class.name == next.course)?.days.first
+        else panic("it's one of the classes")
+      if @attended is some(day) and first <= day { found.push("attended before its first class") }
+      if @first_day_back(first) is none { found.push("on leave for all of a module") }
     }
     some(:on_leave(_)) => if not @notices.is_empty() { found.push("on leave after a notice") }
     else => {}
@@ -573,7 +587,7 @@ test "the cases reach the edges of steps and cents, and the rarer orders of even
     for rarity in Set.of(case.rarities()) { seen.increment(rarity) }
   }
 
-  expect seen.size == 20 and seen.all((_, count) => count >= 10)
+  expect seen.size == 22 and seen.all((_, count) => count >= 10)
 }
 
 // The same, for the rare things in a settlement.

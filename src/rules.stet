@@ -257,14 +257,41 @@ pub spec fn has_finished(enrollment: Enrollment, departure: Departure) -> Bool {
   }
 }
 
+pub spec fn is_expected_from(enrollment: Enrollment, from: Int) -> Bool {
+  any day: Day { day >= from and is_expected_in_class(enrollment, day) }
+}
+
 // `due` is the first day from `from` on when they're expected, or `otherwise` if there isn't one.
 pub spec fn is_first_day_back(enrollment: Enrollment, from: Int, otherwise: Int, due: Int) -> Bool {
-  if any day: Day { day >= from and is_expected_in_class(enrollment, day) } {
+  if is_expected_from(enrollment, from) {
     due >= from
       and is_expected_in_class(enrollment, due)
       and every day in from..due { not is_expected_in_class(enrollment, day) }
   } else {
     due == otherwise
+  }
+}
+
+// `end` is the last day of the leave that covers the term's last meeting day.
+pub spec fn ends_leave_over_last_class(enrollment: Enrollment, end: Int) -> Bool {
+  any last: Day {
+    is_meeting_day(enrollment, last)
+      and (every day: Day {
+        if is_meeting_day(enrollment, day) { day <= last }
+      })
+      and last <= end
+      and (every day in last..=end { is_in_leave(enrollment, day) })
+      and not is_in_leave(enrollment, end + 1)
+  }
+}
+
+// For a module that begins on the day `first`, the student is due on the first day from then on
+// when they're expected. If there's none, it's the end of the leave over the last class.
+pub spec fn is_due_at_module(enrollment: Enrollment, first: Int, due: Int) -> Bool {
+  if is_expected_from(enrollment, first) {
+    is_first_day_back(enrollment, first, first, due)
+  } else {
+    ends_leave_over_last_class(enrollment, due)
   }
 }
 
@@ -317,7 +344,7 @@ pub spec fn is_awaited(
 ) -> Bool {
   first = course.dates.first.day_number()
   is_confirmed_within_gap(enrollment, departure, course)
-    and is_first_day_back(enrollment, first, first, due)
+    and is_due_at_module(enrollment, first, due)
     and departure.as_of.day_number() <= due
 }
 

@@ -315,7 +315,7 @@ fn whole_leaves(enrollment: Enrollment) -> List<Run> {
   merged
 }
 
-pub proof fn first_day_back_is_listed(
+proof fn first_day_back_is_listed(
   enrollment: Enrollment,
   meetings: Calendar,
   from: Int,
@@ -328,6 +328,34 @@ pub proof fn first_day_back_is_listed(
 
   prove every day: Day {
     meetings.counted_days.has(day) == rules.is_expected_in_class(enrollment, day)
+  }
+}
+
+// `first` is a module's first date, and `class` is a meeting day from then on.
+pub proof fn not_overdue_until_a_class_is_missed(
+  enrollment: Enrollment,
+  first: Day,
+  today: Day,
+  class: Day,
+) {
+  require rules.is_meeting_day(enrollment, class), first <= class
+  require every day in first..today { not rules.is_expected_in_class(enrollment, day) }
+  require today <= class or every day in class..=today { rules.is_in_leave(enrollment, day) }
+  claim any due: Day {
+    today <= due and rules.is_due_at_module(enrollment, first, due)
+  }
+
+  meetings = enrollment.meetings()
+  if meetings.counted_days.first_where(day => day >= first) is some(due) {
+    first_day_back_is_listed(enrollment, meetings, first, first, due)
+    prove today <= due and rules.is_due_at_module(enrollment, first, due)
+  } else {
+    // Then every class that's left is in a leave, and so is the last.
+    last_meeting = meetings.class_days.last() else never
+    leave = whole_leaves(enrollment).first_where(leave => leave.has(last_meeting)) else never
+    prove rules.is_whole_leave(enrollment, leave)
+    prove rules.ends_leave_over_last_class(enrollment, leave.last)
+    prove today <= leave.last and rules.is_due_at_module(enrollment, first, leave.last)
   }
 }
 
