@@ -34,6 +34,7 @@
     returned.
 21. A notice given after every course has ended never makes the term's last day of class count as
     completed, unless the student finished.
+22. Nobody is due back before the last day of a leave that they'd then be on.
 
 ## Other rules
 The spec is a short brief. Where it's silent, the program mostly follows the US rule for returning
@@ -56,7 +57,8 @@ student aid (34 CFR 668.22). The owner has settled these choices:
 
 And in the smaller cases:
 - A confirmation given on the same day as a notice stands.
-- If a module begins in a break or a leave, the student is due on the term's next day of class.
+- If a module begins in a break or a leave, the student is due on the term's next day of class
+  outside their leave.
 - A student who never attended is taken to have stopped on the day of their first notice.
 - Attending on a leave's last day is coming back from it.
 - Attending after a notice takes it back only as far as leave goes. The notice still takes back an

@@ -69,6 +69,9 @@ Some cases have to be entered in a certain way:
   meet, even if they're on leave that day. Until then it's a later module.
 - **The gap** runs from the latest last date of the courses that the student had begun to the later
   module's first date. If they had begun none, it runs from the day that they stopped.
+- **A student is due for a module** on the first day of class from its first date on that's in no
+  leave. If there's none, they're due on the last day of the leave that covers the term's last day
+  of class.
 - **A leave holds off a withdrawal,** whether or not it has begun by `as_of`, if it ends after the
   last attendance, begins no later than the last class day, and the student misses at most six days
   before it. A missed day is one after the last attendance on which classes meet and that's in no
@@ -221,10 +224,10 @@ For records that are accepted:
 - A course that was attended to its end, with no leave during it, gets nothing back from a scale
   that's measured over it and whose steps stop short of 100 percent.
 - A student who's confirmed for a later module within the allowed gap, and has given no notice
-  since, isn't withdrawn until they miss a class from its first date on. Once that date has passed,
-  there has to be a class still to come outside their leave.
+  since, isn't withdrawn until they miss a class from its first date on. It takes a class from that
+  date on that's still to come, or that's in a leave which has lasted ever since.
 - Nobody is between modules for a course that they had begun, or one that's beyond the allowed gap.
-- The date to be back by is never before `as_of`.
+- The date to be back by is never before `as_of`. If it's in a leave, it's that leave's last day.
 - Unless a course is wholly inside a break, a student who missed nothing but breaks has finished.
   Nor is anyone then due back during a break, as long as there's a later class that's outside their
   leave.

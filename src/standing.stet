@@ -122,22 +122,26 @@ fn stayed_away(enrollment: Enrollment, departure: Departure, meetings: Calendar)
   leave.first <= last_meeting
 }
 
-// The earliest confirmed module that the student can still come back for.
-pub fn next_module(enrollment: Enrollment, departure: Departure, meetings: Calendar) -> Course? {
+// The earliest confirmed module that the student can still come back for, and the day that they're
+// due there.
+pub fn next_module(
+  enrollment: Enrollment,
+  departure: Departure,
+  meetings: Calendar,
+) -> (Course, Day)? {
   proved require meetings == enrollment.meetings()
-  claim if result is some(next) {
-    enrollment.courses.has(next)
-      and rules.is_awaited(enrollment, departure, next, due_at(next, meetings))
+  claim if result is some((next, due)) {
+    enrollment.courses.has(next) and rules.is_awaited(enrollment, departure, next, due)
   }
 
   claim every course in enrollment.courses, due: Day {
     if rules.is_awaited(enrollment, departure, course, due) {
-      result is some(next) and next.dates.first.day_number() <= course.dates.first.day_number()
+      result is some((next, _)) and next.dates.first.day_number() <= course.dates.first.day_number()
     }
   }
 
   // Of two that begin on the same day, it's the one that's listed first.
-  claim if result is some(next) {
+  claim if result is some((next, _)) {
     any at in 0..enrollment.courses.size {
       enrollment.courses[at] == next and every earlier in 0..at, due: Day {
         if rules.is_awaited(enrollment, departure, enrollment.courses[earlier], due) {
@@ -147,21 +151,24 @@ pub fn next_module(enrollment: Enrollment, departure: Departure, meetings: Calen
     }
   }
 
+  leave_end = end_of_leave_over_last_class(enrollment, meetings)
   prove every course in enrollment.courses, due: Day {
-    first = course.dates.first.day_number()
-    rules.is_first_day_back(enrollment, first, first, due) == (due == due_at(course, meetings))
+    rules.is_due_at_module(enrollment, course.dates.first.day_number(), due)
+      == (due_at(course, meetings, leave_end) == due)
   } by {
     first = course.dates.first.day_number()
     first_day_back_is_listed(enrollment, meetings, first, first, due)
   }
 
   stopped = stopped_day(departure)
+  today = departure.as_of.day_number()
   gap_start = end_of_begun_courses(enrollment, stopped, meetings) else stopped
   awaited = enrollment.courses.filter(course => {
     not has_begun(course, stopped, meetings)
       and course.dates.first.day_number() - gap_start <= enrollment.allowed_gap_days
       and is_confirmed(departure, course)
-      and departure.as_of.day_number() <= due_at(course, meetings)
+      and due_at(course, meetings, leave_end) is some(due)
+      and today <= due
   })
 
   prove every course in enrollment.courses {
@@ -174,11 +181,13 @@ pub fn next_module(enrollment: Enrollment, departure: Departure, meetings: Calen
   proof filter_keeps_order(
     enrollment.courses,
     course => rules.is_confirmed_within_gap(enrollment, departure, course)
-      and departure.as_of.day_number() <= due_at(course, meetings),
+      and due_at(course, meetings, leave_end) is some(due)
+      and today <= due,
     awaited,
   )
 
-  awaited.min_by(course => course.dates.first.day_number())
+  next = try awaited.min_by(course => course.dates.first.day_number())
+  (next, due_at(next, meetings, leave_end) else never)
 }
 
 // Whatever is kept from before a course is still before it.
@@ -238,12 +247,21 @@ fn is_confirmed(departure: Departure, course: Course) -> Bool {
 }
 
 // The day by which a student has to be back for a module. A break or a leave at its start puts it
-// off.
-pub fn due_at(course: Course, meetings: Calendar) -> Day {
-  claim result >= course.dates.first.day_number()
-
+// off. If every class that's left is in a leave, it's `leave_end`.
+fn due_at(course: Course, meetings: Calendar, leave_end: Day?) -> Day? {
   first = course.dates.first.day_number()
-  meetings.counted_days.first_where(day => day >= first) else first
+  meetings.counted_days.first_where(day => day >= first) else leave_end
+}
+
+// The last day of the leave that covers the term's last day of class, if one does.
+fn end_of_leave_over_last_class(enrollment: Enrollment, meetings: Calendar) -> Day? {
+  proved require meetings == enrollment.meetings()
+  claim every day: Day {
+    rules.ends_leave_over_last_class(enrollment, day) == (result == day)
+  }
+
+  last_meeting = try meetings.class_days.last()
+  whole_leaves(enrollment).first_where(leave => leave.has(last_meeting))?.last
 }
 
 // If the student is on leave, returns the day by which they have to be back. That's the first

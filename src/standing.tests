@@ -4,7 +4,8 @@ import ./spans { Span }
 fn day(month_and_day: Str) -> Day { date(month_and_day).day_number() }
 
 fn Enrollment.awaits(self, student: Departure) -> Text {
-  next_module(self, student, @meetings())?.name else "nothing"
+  (next, _) = next_module(self, student, @meetings()) else return "nothing"
+  next.name
 }
 
 fn confirmed_as_of(as_of: Str, notices: [Str] = []) -> Departure {

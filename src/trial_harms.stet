@@ -107,7 +107,12 @@ proof fn trials_leave_the_next_module(one: Enrollment, other: Enrollment, depart
 
   spec first = standing.next_module(one, departure, one.meetings())
   spec second = standing.next_module(other, departure, other.meetings())
-  claim first?.name == second?.name and first?.dates == second?.dates
+  claim match (first, second) {
+    (some((before, due)), some((after, then))) =>
+      before.name == after.name and before.dates == after.dates and due == then
+    (none, none) => true
+    else => false
+  }
 
   prove every day: Int {
     rules.is_meeting_day(one, day) == rules.is_meeting_day(other, day)

@@ -177,9 +177,8 @@ fn standing_of(
   prove standing.has_finished(departure, meetings) == rules.has_finished(enrollment, departure)
   if standing.has_finished(departure, meetings) { return :finished }
 
-  if standing.next_module(enrollment, departure, meetings) is some(course) {
-    return_by = Date.from_day_number(standing.due_at(course, meetings))
-    next = NextModule { course: course.name, return_by }
+  if standing.next_module(enrollment, departure, meetings) is some((course, due)) {
+    next = NextModule { course: course.name, return_by: Date.from_day_number(due) }
 
     // Proving this apart from the other standings keeps the search short.
     prove is_next_module(next, enrollment, departure)
