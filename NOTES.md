@@ -1,10 +1,7 @@
 # Notes
 
 ## Open questions
-1. What does a student get back for a course with a trial, if they leave before it begins? The
-   ticket says what the scale gives. But that can be less than all of it, as for a late module
-   that's measured over the term, and then waiting for the trial would raise the refund, against
-   rule 4. The program keeps rules 4 and 18, so it gives the whole tuition back on those dates too.
+None.
 
 ## Rules that must always hold
 1. A date counts once, however many courses cover it.
@@ -28,7 +25,7 @@
 15. No award gives back more than it disbursed, or pays late more than is pending.
 16. For a student who attended, leaving later never earns less aid, or makes the school return more.
 17. An account never changes the standing, the days or any course's refund.
-18. A student who withdraws during a course's trial pays no tuition for that course.
+18. A student who withdraws before or during a course's trial pays no tuition for that course.
 19. A trial never lowers a refund, or changes another course's.
 20. A trial never changes the standing, the effective date, the days, or the aid that's earned or
     returned.
@@ -57,6 +54,10 @@ student aid (34 CFR 668.22). The owner has settled these choices:
 
 And in the smaller cases:
 - A confirmation given on the same day as a notice stands.
+- A course's first day of class is the first of its dates on which any of the term's classes meet.
+  So a workshop that's wholly inside a short break also begins a module that opens in that break.
+- A first notice after the term that's accepted because of a leave is like any other. So a student
+  who confirms a module afterward, during that leave, can be between modules until it ends.
 - If a module begins in a break or a leave, the student is due on the term's next day of class
   outside their leave.
 - A student who never attended is taken to have stopped on the day of their first notice.

@@ -5,6 +5,9 @@ the student withdrew and on what date, how many days they completed of those sch
 course's refund, and the dates on which that refund drops. Given their account, it also says how
 much aid goes back, and who owes whom.
 
+**Assess only a student who's known to have stopped attending.** One who's still attending comes out
+as withdrawn, even during a break.
+
 ## Running it
 `stet build` makes tmp/main. It reads a file or standard input, and with `--json` it prints JSON.
 
