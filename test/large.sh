@@ -74,3 +74,23 @@ courses=$(echo "$courses" | sed 's/"scale"/"trial_days": 200, &/g')
 END
 expect_line 'Refund due: 20000.00'
 test "$(grep -c ' 2.00  0.00 on 2026-07-20$' out)" = 10000
+
+# The 10,000 courses are all confirmed, and all in a leave that's made of 2,000 years.
+confirmations=$(seq 10000 | sed 's/.*/{"course": "&", "on": "2025-12-31"}/' | paste -sd, -)
+leaves=$(seq 2000 3999 | sed 's/.*/{"first": "&-01-01", "last": "&-12-31"}/' | paste -sd, -)
+"$PROGRAM" > out <<END
+{"enrollment": {$scales, "courses": [$courses], "leaves": [$leaves]},
+ "departure": {"as_of": "2027-01-01", "notices": ["2025-12-31"], "confirmations": [$confirmations]}}
+END
+expect_line 'Not withdrawn: between modules, and due back for 1 by 3999-12-31'
+
+# A notice on the last date there is comes a day after the longest term that allows one.
+status=0
+"$PROGRAM" > out 2>&1 <<END || status=$?
+{"enrollment": {$scales,
+  "courses": [{"name": "All", "dates": {"first": "0000-01-01", "last": "9999-12-30"},
+    "tuition": 1, "scale": "s"}]},
+ "departure": {"as_of": "9999-12-31", "last_attendance": "0000-01-01", "notices": ["9999-12-31"]}}
+END
+test "$status" = 1
+expect_line 'tuition: the notice on 9999-12-31 is after every course has ended'
