@@ -445,7 +445,6 @@ pub proof fn a_confirmed_student_is_waited_for(
     prove rules.is_confirmed_within_gap(enrollment, departure, later)
     first = later.dates.run().first
     today = departure.as_of.day_number()
-    prove every day in first..today { not rules.is_expected_in_class(enrollment, day) }
     prove every day: Int {
       is_away_on(enrollment, day) == rules.is_in_leave(enrollment, day)
     }

@@ -155,9 +155,6 @@ pub fn next_module(
   prove every course in enrollment.courses, due: Day {
     rules.is_due_at_module(enrollment, course.dates.first.day_number(), due)
       == (due_at(course, meetings, leave_end) == due)
-  } by {
-    first = course.dates.first.day_number()
-    first_day_back_is_listed(enrollment, meetings, first, first, due)
   }
 
   stopped = stopped_day(departure)
@@ -366,14 +363,12 @@ pub proof fn not_overdue_until_a_class_is_missed(
   meetings = enrollment.meetings()
   if meetings.counted_days.first_where(day => day >= first) is some(due) {
     first_day_back_is_listed(enrollment, meetings, first, first, due)
-    prove today <= due and rules.is_due_at_module(enrollment, first, due)
   } else {
     // Then every class that's left is in a leave, and so is the last.
     last_meeting = meetings.class_days.last() else never
     leave = whole_leaves(enrollment).first_where(leave => leave.has(last_meeting)) else never
     prove rules.is_whole_leave(enrollment, leave)
     prove rules.ends_leave_over_last_class(enrollment, leave.last)
-    prove today <= leave.last and rules.is_due_at_module(enrollment, first, leave.last)
   }
 }
 
