@@ -221,14 +221,14 @@ For records that are accepted:
   still.
 - A student who never came back from a leave gets at least as much tuition back as if they had
   withdrawn during it.
-- A notice after every course has ended never completes the last day of class for a student who
-  hasn't finished. Unless another notice falls between that day and the end of the courses, it's
-  after the effective date or in a leave, and fewer days are completed than scheduled.
+- A notice after every course has ended never completes the last day of class. If the student hasn't
+  finished, and gave no notice from that day through the end of their courses, that day is after the
+  effective date or in a leave, and fewer days are completed than scheduled.
 - A course that was attended to its end, with no leave during it, gets nothing back from a scale
   that's measured over it and whose steps stop short of 100 percent.
 - A student who's confirmed for a later module within the allowed gap, and has given no notice
-  since, isn't withdrawn until they miss a class from its first date on. It takes a class from that
-  date on that's still to come, or that's in a leave which has lasted ever since.
+  since, isn't withdrawn while they've missed no class from its first date on. One of those classes
+  has to be still to come, or else they have to have been on leave ever since it.
 - Nobody is between modules for a course that they had begun, or one that's beyond the allowed gap.
 - The date to be back by is never before `as_of`. If it's in a leave, it's that leave's last day.
 - Unless a course is wholly inside a break, a student who missed nothing but breaks has finished.
