@@ -141,7 +141,7 @@ pub proof fn leaving_before_classes_costs_nothing(enrollment: Enrollment, depart
 
   // No day has been completed, so no first step has been passed.
   left = standing.effective_day(enrollment, departure)
-  if rules.fit_together(enrollment, departure) {
+  if rules.has_no_future_date(departure) {
     prove left <= departure.as_of.day_number()
     prove every course in enrollment.courses {
       rules.days_completed(enrollment, rules.period_of(enrollment, course), left) == 0
@@ -193,7 +193,7 @@ pub proof fn staying_away_after_a_leave_costs_nothing(
   // The late withdrawal is effective before `away`, or else has made no progress since.
   left = standing.effective_day(enrollment, late)
   standing.effective_within_leave(enrollment, late, away.day_number())
-  if rules.fit_together(enrollment, late) {
+  if rules.has_sound_names(enrollment, late) {
     prove every course in enrollment.courses {
       rules.cents_refunded(enrollment, course, left)
         >= rules.cents_refunded(enrollment, course, away.day_number())
@@ -354,7 +354,7 @@ pub proof fn going_on_leave_is_not_withdrawing(
   require departure.as_of <= leave.last or departure.as_of.day_number() <= class
   claim if assess(enrollment, departure) returns found { found.standing is not :withdrew(_) }
 
-  if rules.fit_the_term(enrollment, departure) {
+  if rules.has_courses_with_days(enrollment) {
     // They weren't expected on any day so far, or on any up to the end of the leave.
     meeting_days_have_class(enrollment)
     stopped = standing.stopped_day(departure)
@@ -439,7 +439,7 @@ pub proof fn a_confirmed_student_is_waited_for(
     or every day in class..=departure.as_of.day_number() { is_away_on(enrollment, day) }
   claim if assess(enrollment, departure) returns found { found.standing is not :withdrew(_) }
 
-  if rules.fit_the_term(enrollment, departure) {
+  if rules.has_courses_with_days(enrollment) {
     meeting_days_have_class(enrollment)
     begun_courses_had_met(enrollment, departure)
     prove rules.is_confirmed_within_gap(enrollment, departure, later)
@@ -465,7 +465,7 @@ pub proof fn nobody_waits_beyond_the_gap(enrollment: Enrollment, departure: Depa
     }
   }
 
-  if rules.fit_the_term(enrollment, departure) { begun_courses_had_met(enrollment, departure) }
+  if rules.has_courses_with_days(enrollment) { begun_courses_had_met(enrollment, departure) }
 }
 
 // `class` is the term's last day of class. Unless the student finished, or gave a notice between

@@ -1,4 +1,4 @@
-// What the bursar supplies, and the mistakes in it that are refused.
+// What the bursar supplies, and the mistakes in it that src/refusals.stet refuses.
 import time { Date }
 import ./calendar { Calendar }
 import ./rules
@@ -118,115 +118,4 @@ Problem is Shown {
       :amounts_too_large => "the account's amounts are too large to add up"
     }
   }
-}
-
-pub fn check(enrollment: Enrollment, departure: Departure) {
-  claim succeeds == rules.fit_together(enrollment, departure)
-  claim if fails Problem(problem) { rules.has_problem(enrollment, departure, problem) }
-
-  var names = Set<Text>()
-  var total: Amount = 0
-  for at, course in enrollment.courses {
-    invariant total.units == enrollment.courses[..at].sum(done => done.tuition.units)
-    invariant every name: Text {
-      names.has(name) == any done in enrollment.courses[..at] { done.name == name }
-    }
-
-    if not names.add(course.name) { fail Problem.repeated_course(course.name) }
-    if not enrollment.scales.has(course.scale) { fail Problem.unknown_scale(course.scale) }
-    total = total.checked_add(course.tuition) else fail Problem.tuition_too_large
-  }
-
-  for confirmation in departure.confirmations {
-    if not names.has(confirmation.course) { fail Problem.unknown_course(confirmation.course) }
-  }
-
-  // A mistyped year here would otherwise take away the whole refund.
-  for date in departure.dates() {
-    if date > departure.as_of { fail Problem.future_date(date) }
-  }
-}
-
-// Checks the courses and the last attendance against the term's calendar.
-pub fn check_term(enrollment: Enrollment, departure: Departure, term: Calendar) {
-  proved require term == enrollment.calendar_of(enrollment.courses)
-  claim succeeds == rules.fit_the_term(enrollment, departure)
-  claim if fails Problem(problem) { rules.has_problem(enrollment, departure, problem) }
-
-  prove every course in enrollment.courses {
-    term.has_class_during(course.dates.run()) == rules.has_class_day(enrollment, course)
-  }
-
-  if term.class_days.is_empty() { fail Problem.no_class_days }
-
-  // A course with no day that counts could never be earned, even if it was taken.
-  for course in enrollment.courses {
-    if not term.has_class_during(course.dates.run()) {
-      fail Problem.course_in_long_break(course.name)
-    }
-  }
-
-  // Nor could one whose trial takes up all of its days.
-  if first_long_trial(enrollment, term) is some(course) { fail Problem.trial_too_long(course.name) }
-
-  // A mistyped year here would otherwise refund the whole term.
-  if departure.last_attendance is some(attended)
-      and enrollment.courses.all(course => attended < course.dates.first) {
-    fail Problem.early_attendance(attended)
-  }
-}
-
-// The first course whose trial isn't shorter than it is.
-fn first_long_trial(enrollment: Enrollment, term: Calendar) -> Course? {
-  proved require term == enrollment.calendar_of(enrollment.courses)
-  claim if result is some(course) {
-    enrollment.courses.has(course) and not rules.has_room_for_trial(enrollment, course)
-  }
-
-  claim if result is none {
-    every course in enrollment.courses { rules.has_room_for_trial(enrollment, course) }
-  }
-
-  prove every course in enrollment.courses {
-    term.class_days_during(course.dates.run()) == rules.length_of(enrollment, course)
-  } by {
-    calendar.each_date_counts_once(
-      term.class_days,
-      day => course.dates.run().has(day),
-      day => rules.is_class_day(enrollment, [course], day),
-    )
-  }
-
-  enrollment.courses.first_where(course => {
-    course.trial_days > 0 and course.trial_days >= term.class_days_during(course.dates.run())
-  })
-}
-
-// Every sum in a settlement is part of the total that's checked here, so none can overflow.
-pub fn check_account(enrollment: Enrollment, account: Account) {
-  proved require enrollment.courses.sum(course => course.tuition.units) <= Int.max_value()
-  claim succeeds == rules.is_sound_account(enrollment, account)
-  claim if fails Problem(problem) { rules.has_account_problem(enrollment, account, problem) }
-
-  var names = Set<Text>()
-  var total = plus(plus(plus(enrollment.tuition(), account.fees), account.paid), account.paid_out)
-  for at, award in account.aid {
-    invariant total.units + rules.all_aid(account.aid[at..]) == rules.all_cents(enrollment, account)
-    invariant every name: Text {
-      names.has(name) == any done in account.aid[..at] { done.name == name }
-    }
-
-    if not names.add(award.name) { fail Problem.repeated_award(award.name) }
-    total = plus(plus(total, award.disbursed), award.pending)
-  }
-}
-
-fn plus(total: Amount, more: Amount) -> Amount {
-  total.checked_add(more) else fail Problem.amounts_too_large
-}
-
-fn Departure.dates(self) -> List<Date> {
-  var dates = @notices + @confirmations.map(confirmation => confirmation.on)
-  if @last_attendance is some(date) { dates.push(date) }
-  dates
 }

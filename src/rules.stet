@@ -9,8 +9,23 @@ import ./scales { Scale }
 import ./spans { Day, Run }
 import ./standing { stopped_day }
 
-// The records have this mistake.
+// The enrollment or the departure has this mistake.
 pub spec fn has_problem(enrollment: Enrollment, departure: Departure, problem: Problem) -> Bool {
+  courses = enrollment.courses
+  match problem {
+    :unknown_course(name) => (every course in courses { course.name != name })
+      and any confirmation in departure.confirmations { confirmation.course == name }
+    :future_date(date) => is_future_date(departure, date)
+    :early_attendance(date) => departure.last_attendance == date
+      and courses.size > 0
+      and every course in courses { date < course.dates.first }
+    :late_notice(date) => is_late_notice(enrollment, departure, date)
+    else => has_course_problem(enrollment, problem)
+  }
+}
+
+// The courses have this mistake, whatever the departure.
+pub spec fn has_course_problem(enrollment: Enrollment, problem: Problem) -> Bool {
   courses = enrollment.courses
   match problem {
     :no_class_days => every day: Day { not is_class_day(enrollment, courses, day) }
@@ -28,19 +43,16 @@ pub spec fn has_problem(enrollment: Enrollment, departure: Departure, problem: P
     }
     :unknown_scale(name) => not enrollment.scales.has(name)
       and any course in courses { course.scale == name }
-    :unknown_course(name) => (every course in courses { course.name != name })
-      and any confirmation in departure.confirmations { confirmation.course == name }
-    :future_date(date) => date > departure.as_of
-      and (departure.last_attendance == date
-        or departure.notices.has(date)
-        or any confirmation in departure.confirmations { confirmation.on == date })
-    :early_attendance(date) => departure.last_attendance == date
-      and courses.size > 0
-      and every course in courses { date < course.dates.first }
-    :late_notice(date) => is_late_notice(enrollment, departure, date)
     :tuition_too_large => courses.sum(course => course.tuition.units) > Int.max_value()
-    :repeated_award(_) | :amounts_too_large => false  // Only an account can have these.
+    else => false
   }
+}
+
+pub spec fn is_future_date(departure: Departure, date: Date) -> Bool {
+  date > departure.as_of
+    and (departure.last_attendance == date
+      or departure.notices.has(date)
+      or any confirmation in departure.confirmations { confirmation.on == date })
 }
 
 pub spec fn has_account_problem(
@@ -73,19 +85,24 @@ pub spec fn is_sound_account(enrollment: Enrollment, account: Account) -> Bool {
     and all_cents(enrollment, account) <= Int.max_value()
 }
 
-// The records have none of those mistakes, leaving aside a late notice and those of
-// `fit_the_term`.
-pub spec fn fit_together(enrollment: Enrollment, departure: Departure) -> Bool {
+// No two courses share a name, and every scale or course that's named is there.
+pub spec fn has_sound_names(enrollment: Enrollment, departure: Departure) -> Bool {
   courses = enrollment.courses
   (every later in 0..courses.size, earlier in 0..later {
     courses[earlier].name != courses[later].name
   })
     and (every course in courses { enrollment.scales.has(course.scale) })
-    and courses.sum(course => course.tuition.units) <= Int.max_value()
-    and (every confirmation in departure.confirmations {
-      confirmation.on <= departure.as_of
-        and any course in courses { course.name == confirmation.course }
-    })
+    and every confirmation in departure.confirmations {
+      any course in courses { course.name == confirmation.course }
+    }
+}
+
+pub spec fn can_add_up_tuition(enrollment: Enrollment) -> Bool {
+  enrollment.courses.sum(course => course.tuition.units) <= Int.max_value()
+}
+
+pub spec fn has_no_future_date(departure: Departure) -> Bool {
+  (every confirmation in departure.confirmations { confirmation.on <= departure.as_of })
     and (every notice in departure.notices { notice <= departure.as_of })
     and if departure.last_attendance is some(attended) { attended <= departure.as_of }
 }
@@ -97,6 +114,12 @@ pub spec fn has_class_day(enrollment: Enrollment, course: Course) -> Bool {
   }
 }
 
+// There's a course, and each one has a day outside the long breaks.
+pub spec fn has_courses_with_days(enrollment: Enrollment) -> Bool {
+  enrollment.courses.size > 0
+    and every course in enrollment.courses { has_class_day(enrollment, course) }
+}
+
 // A course's length includes its days of leave, but not its long breaks.
 pub spec fn length_of(enrollment: Enrollment, course: Course) -> Int {
   all_days().count(day => is_class_day(enrollment, [course], day))
@@ -106,15 +129,14 @@ pub spec fn has_room_for_trial(enrollment: Enrollment, course: Course) -> Bool {
   course.trial_days == 0 or course.trial_days < length_of(enrollment, course)
 }
 
-// There's a course, each one has a day outside the long breaks and is longer than its trial, and
-// one had begun by any attendance.
-pub spec fn fit_the_term(enrollment: Enrollment, departure: Departure) -> Bool {
-  enrollment.courses.size > 0
-    and (every course in enrollment.courses { has_class_day(enrollment, course) })
-    and (every course in enrollment.courses { has_room_for_trial(enrollment, course) })
-    and if departure.last_attendance is some(attended) {
-      any course in enrollment.courses { course.dates.first <= attended }
-    }
+pub spec fn has_room_for_trials(enrollment: Enrollment) -> Bool {
+  every course in enrollment.courses { has_room_for_trial(enrollment, course) }
+}
+
+pub spec fn has_no_early_attendance(enrollment: Enrollment, departure: Departure) -> Bool {
+  if departure.last_attendance is some(attended) {
+    any course in enrollment.courses { course.dates.first <= attended }
+  }
 }
 
 // It's the first notice, and is after every course has ended. The student neither finished nor
@@ -141,8 +163,12 @@ pub spec fn has_no_late_notice(enrollment: Enrollment, departure: Departure) -> 
 }
 
 pub spec fn are_sound(enrollment: Enrollment, departure: Departure) -> Bool {
-  fit_together(enrollment, departure)
-    and fit_the_term(enrollment, departure)
+  has_sound_names(enrollment, departure)
+    and can_add_up_tuition(enrollment)
+    and has_no_future_date(departure)
+    and has_courses_with_days(enrollment)
+    and has_room_for_trials(enrollment)
+    and has_no_early_attendance(enrollment, departure)
     and has_no_late_notice(enrollment, departure)
 }
 

@@ -1,6 +1,6 @@
 // The effective date, and each reason why a student who stopped attending hasn't withdrawn.
 import ./calendar { Calendar }
-import ./records { Course, Departure, Enrollment, Problem }
+import ./records { Course, Departure, Enrollment }
 import ./rules
 import ./spans { Day, Run }
 
@@ -32,7 +32,7 @@ pub fn effective_day(enrollment: Enrollment, departure: Departure) -> Day {
 }
 
 // The first leave that ends after the last attendance. Leaves that touch are one.
-fn leave_without_return(enrollment: Enrollment, departure: Departure) -> Run? {
+pub fn leave_without_return(enrollment: Enrollment, departure: Departure) -> Run? {
   claim if result is some(leave) {
     rules.is_whole_leave(enrollment, leave)
       and rules.ends_leave_without_return(enrollment, departure, leave.last)
@@ -95,31 +95,6 @@ pub fn stopped_day(departure: Departure) -> Day {
 pub fn has_finished(departure: Departure, meetings: Calendar) -> Bool {
   departure.last_attendance is some(attended)
     and meetings.class_days.all(day => day <= attended.day_number())
-}
-
-// A first notice that's after every course would complete the term, however early the student
-// stopped coming. It's harmless if they finished, or if it's dated back to a leave.
-pub fn check_notice(enrollment: Enrollment, departure: Departure, meetings: Calendar) {
-  proved require meetings == enrollment.meetings()
-  claim succeeds == rules.has_no_late_notice(enrollment, departure)
-  claim if fails Problem(problem) { rules.has_problem(enrollment, departure, problem) }
-
-  notice = departure.notices.min() else return
-  if enrollment.courses.all(course => course.dates.last < notice)
-      and not has_finished(departure, meetings)
-      and not stayed_away(enrollment, departure, meetings) {
-    fail Problem.late_notice(notice)
-  }
-}
-
-// The student never came back from a leave that began by the last day of class.
-fn stayed_away(enrollment: Enrollment, departure: Departure, meetings: Calendar) -> Bool {
-  proved require meetings == enrollment.meetings()
-  claim result == rules.stayed_away(enrollment, departure)
-
-  last_meeting = meetings.class_days.last() else return false
-  leave = leave_without_return(enrollment, departure) else return false
-  leave.first <= last_meeting
 }
 
 // The earliest confirmed module that the student can still come back for, and the day that they're

@@ -8,6 +8,7 @@ import ./aid
 import ./calendar { Calendar }
 import ./records { Account, Course, Departure, Enrollment, Problem }
 import ./refunds { Drop, Schedule, Trial }
+import ./refusals
 import ./rules
 import ./scales { Amount, Scale }
 import ./spans { Day, Length, Run, Span }
@@ -41,7 +42,7 @@ pub data CourseRefund {
   drops: List<Drop>,
 }
 
-// Fails with a `records.Problem` if the records don't fit together.
+// Fails with a `records.Problem` if the records have a mistake.
 pub fn assess(
   enrollment: Enrollment,
   departure: Departure,
@@ -96,12 +97,16 @@ pub fn assess(
       and is_settlement_of(settled, given, withdrawal, enrollment, departure)
   }
 
-  records.check(enrollment, departure)
+  // Of several mistakes, the first that's found is named, so the order of these checks matters.
+  refusals.check_names_and_total_tuition(enrollment, departure)
+  refusals.check_no_future_date(departure)
   term = enrollment.calendar_of(enrollment.courses)
-  records.check_term(enrollment, departure, term)
+  refusals.check_courses_have_days(enrollment, term)
+  refusals.check_trial_lengths(enrollment, term)
+  refusals.check_no_early_attendance(enrollment, departure)
   meetings = enrollment.meetings()
-  standing.check_notice(enrollment, departure, meetings)
-  if account is some(given) { records.check_account(enrollment, given) }
+  refusals.check_no_late_notice(enrollment, departure, meetings)
+  if account is some(given) { refusals.check_award_names_and_amounts(enrollment, given) }
 
   effective = standing.effective_day(enrollment, departure)
   proof counts_are_of_dates(enrollment, enrollment.courses, term, effective)
@@ -170,7 +175,7 @@ fn standing_of(
 ) -> Standing {
   proved require term == enrollment.calendar_of(enrollment.courses)
   proved require meetings == enrollment.meetings()
-  proved require rules.fit_together(enrollment, departure)
+  proved require rules.has_sound_names(enrollment, departure), rules.can_add_up_tuition(enrollment)
   claim is_standing_of(result, enrollment, departure)
 
   // The calendar lists every meeting day, so the code and the rule ask about the same days.
