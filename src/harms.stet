@@ -42,7 +42,7 @@ pub proof fn notice_is_never_ignored(
 
   // It also ended any leave, unless there's none left to end.
   prove rules.has_notice_in_force(departure) or every leave: Run {
-    not rules.holds_off(enrollment, standing.stopped_day(departure), leave)
+    not rules.holds_off(enrollment, departures.stopped_day(departure), leave)
   }
 }
 
@@ -122,7 +122,8 @@ pub proof fn waiting_never_changes_a_withdrawal(
     if rules.is_away(enrollment, waited, due) { rules.is_away(enrollment, departure, due) }
   }
 
-  prove standing.effective_day(enrollment, waited) == standing.effective_day(enrollment, departure)
+  prove departures.effective_day(enrollment, waited)
+    == departures.effective_day(enrollment, departure)
 }
 
 // A student who's gone before any course begins gets all of their tuition back, from any scale that
@@ -140,7 +141,7 @@ pub proof fn leaving_before_classes_costs_nothing(enrollment: Enrollment, depart
   }
 
   // No day has been completed, so no first step has been passed.
-  left = standing.effective_day(enrollment, departure)
+  left = departures.effective_day(enrollment, departure)
   if rules.has_no_future_date(departure) {
     prove left <= departure.as_of.day_number()
     prove every course in enrollment.courses {
@@ -191,8 +192,8 @@ pub proof fn staying_away_after_a_leave_costs_nothing(
   }
 
   // The late withdrawal is effective before `away`, or else has made no progress since.
-  left = standing.effective_day(enrollment, late)
-  standing.effective_within_leave(enrollment, late, away.day_number())
+  left = departures.effective_day(enrollment, late)
+  departures.effective_within_leave(enrollment, late, away.day_number())
   if rules.has_sound_names(enrollment, late) {
     prove every course in enrollment.courses {
       rules.cents_refunded(enrollment, course, left)
@@ -235,7 +236,7 @@ pub proof fn a_course_that_was_taken_is_earned(
 
   // None of its days is still to come, so one completed day is enough to pass every step.
   course = enrollment.courses[at]
-  left = standing.effective_day(enrollment, departure)
+  left = departures.effective_day(enrollment, departure)
   prove every day: Int {
     rules.is_completed(enrollment, [course], left, day)
       == rules.is_class_day(enrollment, [course], day)
@@ -357,12 +358,12 @@ pub proof fn going_on_leave_is_not_withdrawing(
   if rules.has_courses_with_days(enrollment) {
     // They weren't expected on any day so far, or on any up to the end of the leave.
     meeting_days_have_class(enrollment)
-    stopped = standing.stopped_day(departure)
+    stopped = departures.stopped_day(departure)
     prove every day in stopped + 1..max(departure.as_of.day_number(), leave.run().last) {
       not rules.is_expected_in_class(enrollment, day)
     }
 
-    standing.on_leave_until_a_class_is_missed(enrollment, departure, leave.run(), class)
+    leaves.on_leave_until_a_class_is_missed(enrollment, departure, leave.run(), class)
   }
 }
 
@@ -390,7 +391,7 @@ proof fn meeting_days_have_class(enrollment: Enrollment) {
 spec fn had_met(enrollment: Enrollment, departure: Departure, course: Course) -> Bool {
   any day: Day {
     course.dates.run().has(day)
-      and day <= standing.stopped_day(departure)
+      and day <= departures.stopped_day(departure)
       and has_class_on(enrollment, day)
   }
 }
@@ -403,14 +404,14 @@ spec fn is_soon_enough(enrollment: Enrollment, departure: Departure, later: Cour
     had_met(enrollment, departure, course)
       and first - course.dates.run().last <= enrollment.allowed_gap_days
   })
-    or (first - standing.stopped_day(departure) <= enrollment.allowed_gap_days
+    or (first - departures.stopped_day(departure) <= enrollment.allowed_gap_days
       and every course in enrollment.courses { not had_met(enrollment, departure, course) })
 }
 
 proof fn begun_courses_had_met(enrollment: Enrollment, departure: Departure) {
   require every course in enrollment.courses { rules.has_class_day(enrollment, course) }
   claim every course in enrollment.courses {
-    rules.has_begun(enrollment, course, standing.stopped_day(departure))
+    rules.has_begun(enrollment, course, departures.stopped_day(departure))
       == had_met(enrollment, departure, course)
   }
 
@@ -449,7 +450,7 @@ pub proof fn a_confirmed_student_is_waited_for(
       is_away_on(enrollment, day) == rules.is_in_leave(enrollment, day)
     }
 
-    standing.not_overdue_until_a_class_is_missed(enrollment, first, today, class)
+    modules.not_overdue_until_a_class_is_missed(enrollment, first, today, class)
     prove rules.is_between_modules(enrollment, departure)
   }
 }
@@ -495,7 +496,7 @@ pub proof fn a_late_notice_never_completes_the_term(
 
   if rules.are_sound(enrollment, departure) and not rules.has_finished(enrollment, departure) {
     meeting_days_have_class(enrollment)
-    left = standing.effective_day(enrollment, departure)
+    left = departures.effective_day(enrollment, departure)
     prove if departure.last_attendance is some(attended) { attended.day_number() < class }
 
     // Only a leave without a return lets such a notice in, and it's dated back to that leave.
@@ -602,8 +603,8 @@ pub proof fn leaving_later_never_earns_less(
       }
   }
 
-  first_day = standing.effective_day(enrollment, earlier)
-  second_day = standing.effective_day(enrollment, later)
+  first_day = departures.effective_day(enrollment, earlier)
+  second_day = departures.effective_day(enrollment, later)
   if first_day <= second_day {
     term = enrollment.calendar_of(enrollment.courses)
     counts_are_of_dates(enrollment, enrollment.courses, term, first_day)

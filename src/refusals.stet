@@ -1,10 +1,11 @@
 // Every refusal of the records. Each check fails with a `Problem` for the mistakes in its name.
 import time { Date }
 import ./calendar { Calendar }
+import ./leaves { leave_without_return }
+import ./departures { has_finished }
 import ./records { Account, Course, Departure, Enrollment, Problem }
 import ./rules
 import ./scales { Amount }
-import ./standing { has_finished, leave_without_return }
 
 // These two share a pass over the courses, so that it's the first faulty course that's refused.
 pub fn check_names_and_total_tuition(enrollment: Enrollment, departure: Departure) {

@@ -4,10 +4,10 @@
 // `Span.run` and `stopped_day`, whose own claims say exactly what they return.
 import time { Date }
 import ./calendar { all_days }
+import ./departures { stopped_day }
 import ./records { Account, Award, Course, Departure, Enrollment, Kind, Problem }
 import ./scales { Scale }
 import ./spans { Day, Run }
-import ./standing { stopped_day }
 
 // The enrollment or the departure has this mistake.
 pub spec fn has_problem(enrollment: Enrollment, departure: Departure, problem: Problem) -> Bool {

@@ -2,12 +2,14 @@
 import time { Date }
 import ./records { Award, Confirmation, Course, Departure, Enrollment }
 import ./scales { Amount, Scale, Step }
-import ./spans { Span }
+import ./spans { Day, Span }
 
 // A date in 2026, written as "09-01".
 pub fn date(month_and_day: Str) -> Date {
   Date.parse("2026-{month_and_day}") else panic("that isn't a date")
 }
+
+pub fn day(month_and_day: Str) -> Day { date(month_and_day).day_number() }
 
 pub fn span(first: Str, last: Str) -> Span { Span { first: date(first), last: date(last) } }
 
@@ -42,8 +44,8 @@ pub fn departure(
 ) -> Departure {
   Departure {
     as_of: date(as_of),
-    last_attendance: attended.map(day => date(day)),
-    notices: notices.map(day => date(day)),
+    last_attendance: attended.map(on => date(on)),
+    notices: notices.map(on => date(on)),
     confirmations: confirmed.map(((name, on)) => Confirmation { course: name, on: date(on) }),
   }
 }

@@ -20,7 +20,7 @@ pub proof fn leaving_during_a_trial_costs_nothing(
   }
 
   course = enrollment.courses[at]
-  left = standing.effective_day(enrollment, departure)
+  left = departures.effective_day(enrollment, departure)
   prove every day in calendar.all_days() {
     if rules.is_completed(enrollment, [course], left, day) {
       has_gone_by(enrollment, course, left, day)
@@ -48,7 +48,7 @@ proof fn trials_leave_the_dates(one: Enrollment, other: Enrollment, departure: D
   require differ_only_in_trials(one, other)
   claim one.calendar_of(one.courses) == other.calendar_of(other.courses)
   claim one.meetings() == other.meetings()
-  claim standing.effective_day(one, departure) == standing.effective_day(other, departure)
+  claim departures.effective_day(one, departure) == departures.effective_day(other, departure)
 
   prove one.courses.map(course => course.dates.run())
     == other.courses.map(course => course.dates.run())
@@ -61,7 +61,7 @@ proof fn listed_by_its_schedule(enrollment: Enrollment, departure: Departure, at
     course = enrollment.courses[at]
     schedule = schedule_of(course, enrollment, enrollment.calendar_of(enrollment.courses))
     withdrawal.courses[at]
-      == refund_of(course.name, schedule, standing.effective_day(enrollment, departure))
+      == refund_of(course.name, schedule, departures.effective_day(enrollment, departure))
   }
 }
 
@@ -90,7 +90,7 @@ pub proof fn a_trial_only_raises_its_own_refund(
   trials_leave_the_dates(one, other, departure)
   listed_by_its_schedule(one, departure, at)
   listed_by_its_schedule(other, departure, at)
-  left = standing.effective_day(one, departure)
+  left = departures.effective_day(one, departure)
   if one.scales.has(one.courses[at].scale) {
     term = one.calendar_of(one.courses)
     prove one.calendar_of([one.courses[at]]) == other.calendar_of([other.courses[at]])
@@ -105,8 +105,8 @@ pub proof fn a_trial_only_raises_its_own_refund(
 proof fn trials_leave_the_next_module(one: Enrollment, other: Enrollment, departure: Departure) {
   require differ_only_in_trials(one, other)
 
-  spec first = standing.next_module(one, departure, one.meetings())
-  spec second = standing.next_module(other, departure, other.meetings())
+  spec first = modules.next_module(one, departure, one.meetings())
+  spec second = modules.next_module(other, departure, other.meetings())
   claim match (first, second) {
     (some((before, due)), some((after, then))) =>
       before.name == after.name and before.dates == after.dates and due == then
@@ -122,7 +122,7 @@ proof fn trials_leave_the_next_module(one: Enrollment, other: Enrollment, depart
       == other.courses.map(course => course.dates.run())
   }
 
-  stopped = standing.stopped_day(departure)
+  stopped = departures.stopped_day(departure)
   prove every at in 0..one.courses.size {
     rules.has_begun(one, one.courses[at], stopped)
       == rules.has_begun(other, other.courses[at], stopped)
@@ -163,8 +163,8 @@ pub proof fn a_trial_changes_no_standing_or_days(
   trials_leave_the_dates(one, other, departure)
   trials_leave_the_next_module(one, other, departure)
   meetings = one.meetings()
-  prove standing.due_from_leave(other, departure, meetings)
-    == standing.due_from_leave(one, departure, meetings)
+  prove leaves.due_from_leave(other, departure, meetings)
+    == leaves.due_from_leave(one, departure, meetings)
 }
 
 // Of a settlement, a trial changes only the balance.
@@ -186,7 +186,7 @@ pub proof fn a_trial_changes_no_aid(
   prove other.courses.sum(course => course.tuition.units)
     == one.courses.sum(course => course.tuition.units)
   term = one.calendar_of(one.courses)
-  left = standing.effective_day(one, departure)
+  left = departures.effective_day(one, departure)
   prove every day: Day {
     rules.days_completed(one, one.courses, day) == rules.days_completed(other, other.courses, day)
       and rules.days_scheduled(one, one.courses, day)

@@ -6,13 +6,15 @@ import time { Date }
 import ./accounts { Leaving, Settlement }
 import ./aid
 import ./calendar { Calendar }
+import ./leaves
+import ./departures
+import ./modules
 import ./records { Account, Course, Departure, Enrollment, Problem }
 import ./refunds { Drop, Schedule, Trial }
 import ./refusals
 import ./rules
 import ./scales { Amount, Scale }
 import ./spans { Day, Length, Run, Span }
-import ./standing
 
 // The counts are the term's. If the student hasn't withdrawn, they're as if they had.
 pub data Assessment {
@@ -60,7 +62,7 @@ pub fn assess(
   }
 
   claim if succeeds {
-    left = standing.effective_day(enrollment, departure)
+    left = departures.effective_day(enrollment, departure)
     result.days_completed == rules.days_completed(enrollment, enrollment.courses, left)
       and result.days_scheduled == rules.days_scheduled(enrollment, enrollment.courses, left)
   }
@@ -69,7 +71,7 @@ pub fn assess(
 
   // Each course is listed in order, with the refund and the drops that the rules give it.
   claim if succeeds and result.standing is :withdrew(withdrawal) {
-    left = standing.effective_day(enrollment, departure)
+    left = departures.effective_day(enrollment, departure)
     withdrawal.effective_date.day_number() == left
       and withdrawal.courses.size == enrollment.courses.size
       and every at, course in enrollment.courses {
@@ -108,7 +110,7 @@ pub fn assess(
   refusals.check_no_late_notice(enrollment, departure, meetings)
   if account is some(given) { refusals.check_award_names_and_amounts(enrollment, given) }
 
-  effective = standing.effective_day(enrollment, departure)
+  effective = departures.effective_day(enrollment, departure)
   proof counts_are_of_dates(enrollment, enrollment.courses, term, effective)
   progress = term.progress_on(effective)
   found = standing_of(enrollment, departure, term, meetings)
@@ -179,10 +181,10 @@ fn standing_of(
   claim is_standing_of(result, enrollment, departure)
 
   // The calendar lists every meeting day, so the code and the rule ask about the same days.
-  prove standing.has_finished(departure, meetings) == rules.has_finished(enrollment, departure)
-  if standing.has_finished(departure, meetings) { return :finished }
+  prove departures.has_finished(departure, meetings) == rules.has_finished(enrollment, departure)
+  if departures.has_finished(departure, meetings) { return :finished }
 
-  if standing.next_module(enrollment, departure, meetings) is some((course, due)) {
+  if modules.next_module(enrollment, departure, meetings) is some((course, due)) {
     next = NextModule { course: course.name, return_by: Date.from_day_number(due) }
 
     // Proving this apart from the other standings keeps the search short.
@@ -190,11 +192,11 @@ fn standing_of(
     return :between_modules(next)
   }
 
-  if standing.due_from_leave(enrollment, departure, meetings) is some(due) {
+  if leaves.due_from_leave(enrollment, departure, meetings) is some(due) {
     return :on_leave(Leave { return_by: Date.from_day_number(due) })
   }
 
-  :withdrew(withdrawal_on(standing.effective_day(enrollment, departure), enrollment, term))
+  :withdrew(withdrawal_on(departures.effective_day(enrollment, departure), enrollment, term))
 }
 
 fn withdrawal_on(day: Day, enrollment: Enrollment, term: Calendar) -> Withdrawal {
