@@ -4,7 +4,7 @@ part module_lemmas
 import ./calendar { Calendar }
 import ./leaves { end_of_leave_over_last_class, first_day_back_is_listed, whole_leaves }
 import ./departures { stopped_day }
-import ./records { Course, Departure, Enrollment }
+import ./records { Course, Departure, Enrollment, Gap }
 import ./rules
 import ./spans { Day, Run }
 
@@ -37,40 +37,76 @@ pub fn next_module(
     }
   }
 
-  leave_end = end_of_leave_over_last_class(enrollment, meetings)
-  prove every course in enrollment.courses, due: Day {
-    rules.is_due_at_module(enrollment, course.dates.first.day_number(), due)
-      == (due_at(course, meetings, leave_end) == due)
-  }
-
-  stopped = stopped_day(departure)
-  today = departure.as_of.day_number()
-  gap_start = end_of_begun_courses(enrollment, stopped, meetings) else stopped
-  awaited = enrollment.courses.filter(course => {
-    not has_begun(course, stopped, meetings)
-      and course.dates.first.day_number() - gap_start <= enrollment.allowed_gap_days
-      and is_confirmed(departure, course)
-      and due_at(course, meetings, leave_end) is some(due)
-      and today <= due
-  })
-
-  prove every course in enrollment.courses {
-    rules.is_confirmed_within_gap(enrollment, departure, course)
-      == (not has_begun(course, stopped, meetings)
-        and course.dates.first.day_number() - gap_start <= enrollment.allowed_gap_days
-        and is_confirmed(departure, course))
-  }
-
+  wait = Wait.new(enrollment, departure, meetings)
+  awaited = enrollment.courses.filter(course => wait.due_if_awaited(course) is not none)
   proof filter_keeps_order(
     enrollment.courses,
-    course => rules.is_confirmed_within_gap(enrollment, departure, course)
-      and due_at(course, meetings, leave_end) is some(due)
-      and today <= due,
+    course => wait.due_if_awaited(course) is not none,
     awaited,
   )
 
   next = try awaited.min_by(course => course.dates.first.day_number())
-  (next, due_at(next, meetings, leave_end) else never)
+  (next, wait.due_if_awaited(next) else never)
+}
+
+// What decides whether a student is awaited at a module. It's worked out once for all of them.
+type Wait {
+  departure: read Departure,
+  meetings: read Calendar,
+  stopped: Day,
+  gap_start: Day,
+  allowed_gap_days: Gap,
+  leave_end: Day?,  // of the leave that covers the term's last day of class
+}
+
+fn Wait.new(enrollment: Enrollment, departure: Departure, meetings: Calendar) -> Wait {
+  proved require meetings == enrollment.meetings()
+  claim every course in enrollment.courses, due: Day {
+    rules.is_awaited(enrollment, departure, course, due) == (result.due_if_awaited(course) == due)
+  }
+
+  stopped = stopped_day(departure)
+  wait = Wait {
+    departure,
+    meetings,
+    stopped,
+    gap_start: end_of_begun_courses(enrollment, stopped, meetings) else stopped,
+    allowed_gap_days: enrollment.allowed_gap_days,
+    leave_end: end_of_leave_over_last_class(enrollment, meetings),
+  }
+
+  prove every course in enrollment.courses, due: Day {
+    rules.is_due_at_module(enrollment, course.dates.first.day_number(), due)
+      == (wait.due_at(course) == due)
+  }
+
+  prove every course in enrollment.courses {
+    rules.is_confirmed_within_gap(enrollment, departure, course)
+      == wait.is_confirmed_within_gap(course)
+  }
+
+  wait
+}
+
+// The day that the student is due at the course, if they can still come back for it.
+fn Wait.due_if_awaited(self, course: Course) -> Day? {
+  if not @is_confirmed_within_gap(course) { return none }
+
+  due = try @due_at(course)
+  if @departure.as_of.day_number() <= due { due } else { none }
+}
+
+fn Wait.is_confirmed_within_gap(self, course: Course) -> Bool {
+  not has_begun(course, @stopped, @meetings)
+    and course.dates.first.day_number() - @gap_start <= @allowed_gap_days
+    and is_confirmed(@departure, course)
+}
+
+// A break or a leave at a module's start puts off the day to be back by. If every class that's left
+// is in a leave, it's the end of that leave.
+fn Wait.due_at(self, course: Course) -> Day? {
+  first = course.dates.first.day_number()
+  @meetings.counted_days.first_where(day => day >= first) else @leave_end
 }
 
 // A course is begun on its first day of class, whether or not the student is on leave that day.
@@ -106,11 +142,4 @@ fn is_confirmed(departure: Departure, course: Course) -> Bool {
     confirmation.course == course.name
       and departure.notices.all(notice => notice.day_number() <= confirmation.on.day_number())
   })
-}
-
-// The day by which a student has to be back for a module. A break or a leave at its start puts it
-// off. If every class that's left is in a leave, it's `leave_end`.
-fn due_at(course: Course, meetings: Calendar, leave_end: Day?) -> Day? {
-  first = course.dates.first.day_number()
-  meetings.counted_days.first_where(day => day >= first) else leave_end
 }
