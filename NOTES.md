@@ -17,7 +17,7 @@
 7. The dates given for a refund's drops are exactly the days on which it drops.
 8. A student is never charged for a day of approved leave, or for a day after a leave that they
    never came back from.
-9. A notice given after every course has ended never makes the term's last day of class count as
+9. A notice given after every course has ended never makes the term's last meeting day count as
    completed, unless the student finished.
 10. Neither an account nor a trial changes the standing, the effective date or the days. An account
     changes no refund. A trial can only raise its own course's, and never changes the aid that's
@@ -34,7 +34,7 @@ Modules:
 - A notice takes back a confirmation from an earlier day, but not one from the same day.
 - The module that's named is the one with the earliest first date, of those that the student can
   still come back for. In a tie, it's the one that's listed first.
-- Any of the term's classes make a day of class. So a workshop that's wholly inside a short break
+- Any of the term's classes make a meeting day. So a workshop that's wholly inside a short break
   also begins a module that opens in that break.
 - A student whose notice after the term is accepted because of a leave can still confirm a module
   during that leave, and be between modules until it ends.
@@ -44,7 +44,8 @@ Leave:
 - Attending on a leave's last day is coming back from it.
 - A student who attends after giving notice can go on leave, but that notice counts for the
   effective date and takes back earlier confirmations.
-- If no class is left after a leave, the student is on leave through its last day, then withdrawn.
+- If no expected day is left after a leave, the student is on leave through its last day, and then
+  has withdrawn.
 - A course that ended during a leave, if it's measured over itself, stays where it was when the
   leave began, even if the student comes back for another course.
 

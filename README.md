@@ -57,6 +57,14 @@ Some cases have to be entered in a certain way:
   from a leave that began no later than the last day on which classes meet.
 
 ## How it decides
+There are four kinds of day, and the code uses the same names for them.
+- A **course day** is a date that any course covers, weekends included, outside the long breaks.
+- A **counted day** is a course day that's in no leave. Only these can be completed.
+- A **meeting day** is a course day on which classes meet. Nobody has to attend during a break, even
+  a short one, but a course that's wholly inside a short break meets during it.
+- An **expected day** is a meeting day that's in no leave. Only these can be missed.
+
+These are the rules.
 - **Days.** Each calendar day that any course covers counts once, weekends included. Breaks that
   overlap or touch are one break, and a long one is in neither count. Leave is never completed, and
   it comes out of the scheduled days once a later day has been completed. Leaves that overlap or
@@ -64,7 +72,7 @@ Some cases have to be entered in a certain way:
 - **The effective date** is the first notice or the last attendance, whichever is later. But if the
   student never came back from a leave, it's no later than that leave's last day. The days completed
   run through the end of it.
-- **A student hasn't withdrawn** if they attended to the last class day (`finished`), are confirmed
+- **A student hasn't withdrawn** if they attended to the last meeting day (`finished`), are confirmed
   for a later module within the allowed gap (`between_modules`), or are on leave (`on_leave`). If
   they aren't back by the date given, a later assessment finds that they withdrew, unless another
   confirmed module or a leave applies by then. The first of those three that fits is given.
@@ -72,15 +80,15 @@ Some cases have to be entered in a certain way:
   meet, even if they're on leave that day. Until then it's a later module.
 - **The gap** runs from the latest last date of the courses that the student had begun to the later
   module's first date. If they had begun none, it runs from the day that they stopped.
-- **A student is due for a module** on the first day of class from its first date on that's in no
+- **A student is due for a module** on the first meeting day from its first date on that's in no
   leave. If there's none, they're due on the last day of the leave that covers the term's last day
   of class.
 - **A leave holds off a withdrawal,** whether or not it has begun by `as_of`, if it ends after the
-  last attendance, begins no later than the last class day, and the student misses at most six days
+  last attendance, begins no later than the last meeting day, and the student misses at most six days
   before it. A missed day is one after the last attendance on which classes meet and that's in no
-  leave, even if it's later than `as_of`. The student is due on the first day of class after the
+  leave, even if it's later than `as_of`. The student is due on the first meeting day after the
   last such leave. A notice ends a leave, unless the student attended on a later day.
-- **Nobody has to attend during a break,** even a short one that counts. The last class day and the
+- **Nobody has to attend during a break,** even a short one that counts. The last meeting day and the
   date to be back by skip it. But a course that's wholly inside a short break meets during it.
 - **The refund** comes from the first step whose `through_percent` the student hasn't passed, and
   past the last step there's none. So for a full refund before classes begin, start with a step
@@ -191,7 +199,7 @@ These are proved of `assess`, for all records. The claims are in terms of
   - a scale or a confirmed course is unknown
   - a date in the departure is later than `as_of`, or the last attendance is before every course
   - the first notice is after every course has ended, and the student neither finished nor stayed
-    away after a leave that began by the last day of class
+    away after a leave that began by the last meeting day
   - there's no course, or a course has no day outside the long breaks
   - a trial isn't shorter than its course
   - the tuition and the account's amounts are too large to add up
@@ -221,7 +229,7 @@ For records that are accepted:
   still.
 - A student who never came back from a leave gets at least as much tuition back as if they had
   withdrawn during it.
-- A notice after every course has ended never completes the last day of class. If the student hasn't
+- A notice after every course has ended never completes the last meeting day. If the student hasn't
   finished, and gave no notice from that day through the end of their courses, that day is after the
   effective date or in a leave, and fewer days are completed than scheduled.
 - A course that was attended to its end, with no leave during it, gets nothing back from a scale
@@ -236,8 +244,8 @@ For records that are accepted:
   leave.
 - A student who has withdrawn gets the very same assessment on any later `as_of`.
 - A student who attends their last class before a leave, and gives no notice on that day or later,
-  isn't withdrawn before the leave or during it. Nor are they afterward, up to the first day of
-  class after it. The leave has to begin by the last class day.
+  isn't withdrawn before the leave or during it. Nor are they afterward, up to the first meeting
+  day after it. The leave has to begin by the last meeting day.
 - If `as_of` is before every course, a withdrawal gets all of a course's tuition back from a scale
   that starts at 100 percent.
 - For a student who has attended, the effective date is never before every course.

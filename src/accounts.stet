@@ -60,7 +60,7 @@ pub spec fn has_balance(
 }
 
 pub fn settle(account: Account, term: Calendar, leaving: Leaving) -> Settlement {
-  proved require term.class_days.size > 0, leaving.tuition_earned <= leaving.tuition
+  proved require term.course_days.size > 0, leaving.tuition_earned <= leaving.tuition
   proved require leaving.tuition.units
       + account.fees.units
       + account.paid.units

@@ -54,7 +54,7 @@ pub spec fn earns_all(term: Calendar, day: Int) -> Bool {
 // The first effective date that earns all of the aid. A leave that lasts to the end of the term can
 // leave none.
 pub fn all_earned_on(term: Calendar) -> Date? {
-  proved require term.class_days.size > 0
+  proved require term.course_days.size > 0
   claim if result is some(date) { earns_all(term, date.day_number()) }
   claim every day: Day {
     if earns_all(term, day) { result is some(date) and date.day_number() <= day }

@@ -1,9 +1,15 @@
-// Which days count, and how far through them a student had got by a date.
+// The four kinds of day, and how far through them a student had got by a date.
+//
+// A Calendar has the days that money is measured in. A *course day* is in a course and in no long
+// break, and a *counted day* is a course day that's in no leave.
+//
+// Meetings has the days that a standing turns on. A *meeting day* is a course day on which classes
+// meet, which leaves out most short breaks, and an *expected day* is a meeting day in no leave.
 import ./spans { Day, Run, covers }
 
 pub data Progress {
   completed: Size,
-  remaining: Size,  // the class days that were still to come
+  remaining: Size,  // the course days that were still to come
 }
 
 pub fn Progress.scheduled(self) -> Int { @completed + @remaining }
@@ -13,11 +19,11 @@ pub spec fn Progress.is_no_further_than(self, other: Progress) -> Bool {
 }
 
 pub type Calendar {
-  pub readonly class_days: List<Day>,    // in a course, and not in a long break
-  pub readonly counted_days: List<Day>,  // the class days that aren't in a leave
+  pub readonly course_days: List<Day>,   // in a course, and not in a long break
+  pub readonly counted_days: List<Day>,  // the course days that aren't in a leave
 }
   // No date is listed twice.
-  claim is_rising(@class_days) and is_rising(@counted_days)
+  claim is_rising(@course_days) and is_rising(@counted_days)
 
 pub spec fn is_rising(days: [Day]) -> Bool {
   every later in 0..days.size {
@@ -27,28 +33,15 @@ pub spec fn is_rising(days: [Day]) -> Bool {
 
 pub fn Calendar.new(courses: [Run], long_breaks: [Run], leaves: [Run]) -> Calendar {
   claim every day: Day {
-    result.class_days.has(day) == (covers(courses, day) and not covers(long_breaks, day))
+    result.course_days.has(day) == (covers(courses, day) and not covers(long_breaks, day))
   }
 
   claim every day: Day {
-    result.counted_days.has(day) == (result.class_days.has(day) and not covers(leaves, day))
+    result.counted_days.has(day) == (result.course_days.has(day) and not covers(leaves, day))
   }
 
-  class_days = without(days_of(courses), long_breaks)
-  Calendar { counted_days: without(class_days, leaves), class_days }
-}
-
-// The same calendar, with just the days that pass a test.
-pub fn Calendar.only(self, keeps: pure fn(Day) -> Bool) -> Calendar {
-  claim every day: Day {
-    result.class_days.has(day) == (@class_days.has(day) and keeps(day))
-  }
-
-  claim every day: Day {
-    result.counted_days.has(day) == (@counted_days.has(day) and keeps(day))
-  }
-
-  Calendar { class_days: @class_days.filter(keeps), counted_days: @counted_days.filter(keeps) }
+  course_days = without(days_of(courses), long_breaks)
+  Calendar { counted_days: without(course_days, leaves), course_days }
 }
 
 // Lists each day that any of the runs covers.
@@ -84,26 +77,31 @@ pub fn Calendar.progress_on(self, day: Int) -> Progress {
   claim result.completed == @counted_days.count(counted => counted <= day)
   claim result.remaining
     == if result.completed == 0 {
-      @class_days.size
+      @course_days.size
     } else {
-      @class_days.count(class_day => class_day > @counted_days[result.completed - 1])
+      @course_days.count(course_day => course_day > @counted_days[result.completed - 1])
     }
 
   completed = count_through(@counted_days, day)
-  passed = if completed == 0 { 0 } else { count_through(@class_days, @counted_days[completed - 1]) }
-  Progress { completed, remaining: @class_days.size - passed }
+  passed = if completed == 0 {
+    0
+  } else {
+    count_through(@course_days, @counted_days[completed - 1])
+  }
+
+  Progress { completed, remaining: @course_days.size - passed }
 }
 
-pub fn Calendar.has_class_during(self, run: Run) -> Bool {
-  claim result == any day in @class_days { run.has(day) }
+pub fn Calendar.has_course_day_during(self, run: Run) -> Bool {
+  claim result == any day in @course_days { run.has(day) }
 
-  @class_days.get(count_through(@class_days, run.first - 1)) is some(next) and next <= run.last
+  has_day_during(@course_days, run)
 }
 
-pub fn Calendar.class_days_during(self, run: Run) -> Size {
-  claim result == @class_days.count(day => run.has(day))
+pub fn Calendar.course_days_during(self, run: Run) -> Size {
+  claim result == @course_days.count(day => run.has(day))
 
-  count_through(@class_days, run.last) - count_through(@class_days, run.first - 1)
+  count_through(@course_days, run.last) - count_through(@course_days, run.first - 1)
 }
 
 // How many of a run's days a student has completed by the end of `day`.
@@ -114,12 +112,47 @@ pub fn Calendar.completed_during(self, run: Run, day: Int) -> Size {
   count_through(@counted_days, min(day, run.last)) - count_through(@counted_days, run.first - 1)
 }
 
-// The number of counted days that are after one day and before another.
-pub fn Calendar.counted_between(self, after: Day, before: Day) -> Size {
-  claim result == @counted_days.count(day => after < day < before)
+// The days on which a student can be in class, which decide their standing.
+pub type Meetings {
+  pub readonly meeting_days: List<Day>,   // the course days on which classes meet
+  pub readonly expected_days: List<Day>,  // the meeting days that aren't in a leave
+}
+  claim is_rising(@meeting_days) and is_rising(@expected_days)
+
+pub fn Meetings.new(term: Calendar, meets_on: pure fn(Day) -> Bool) -> Meetings {
+  claim every day: Day {
+    result.meeting_days.has(day) == (term.course_days.has(day) and meets_on(day))
+  }
+
+  claim every day: Day {
+    result.expected_days.has(day) == (term.counted_days.has(day) and meets_on(day))
+  }
+
+  Meetings {
+    meeting_days: term.course_days.filter(meets_on),
+    expected_days: term.counted_days.filter(meets_on),
+  }
+}
+
+pub fn Meetings.has_meeting_day_during(self, run: Run) -> Bool {
+  claim result == any day in @meeting_days { run.has(day) }
+
+  has_day_during(@meeting_days, run)
+}
+
+// The number of expected days that are after one day and before another.
+pub fn Meetings.expected_between(self, after: Day, before: Day) -> Size {
+  claim result == @expected_days.count(day => after < day < before)
 
   if before <= after { return 0 }
-  count_through(@counted_days, before - 1) - count_through(@counted_days, after)
+  count_through(@expected_days, before - 1) - count_through(@expected_days, after)
+}
+
+fn has_day_during(days: [Day], run: Run) -> Bool {
+  proved require is_rising(days)
+  claim result == any day in days { run.has(day) }
+
+  days.get(count_through(days, run.first - 1)) is some(next) and next <= run.last
 }
 
 fn count_through(days: [Day], last: Int) -> Size {

@@ -1,6 +1,6 @@
 // When a student left: the day that they stopped, whether that finished the term, and the effective
 // date of a withdrawal.
-import ./calendar { Calendar }
+import ./calendar { Meetings }
 import ./leaves { leave_without_return }
 import ./records { Departure, Enrollment }
 import ./rules
@@ -22,9 +22,9 @@ fn first_notice(departure: Departure) -> Day? {
   departure.notices.map(notice => notice.day_number()).min()
 }
 
-pub fn has_finished(departure: Departure, meetings: Calendar) -> Bool {
+pub fn has_finished(departure: Departure, meetings: Meetings) -> Bool {
   departure.last_attendance is some(attended)
-    and meetings.class_days.all(day => day <= attended.day_number())
+    and meetings.meeting_days.all(day => day <= attended.day_number())
 }
 
 // The first notice or the last attendance, whichever is later. But a notice isn't a return from
@@ -69,11 +69,12 @@ pub proof fn later_dates_are_effective_later(
   claim effective_day(enrollment, earlier) <= effective_day(enrollment, later)
 }
 
-// If the student didn't come back from the leave that `away` is in, it lasts to the effective date.
-pub proof fn effective_within_leave(enrollment: Enrollment, departure: Departure, away: Day) {
-  require rules.is_in_leave(enrollment, away)
-  require if departure.last_attendance is some(attended) { attended.day_number() < away }
-  claim every day in away..=effective_day(enrollment, departure) {
+// If the student didn't come back from the leave that `in_leave` is in, it lasts to the effective
+// date.
+pub proof fn effective_within_leave(enrollment: Enrollment, departure: Departure, in_leave: Day) {
+  require rules.is_in_leave(enrollment, in_leave)
+  require if departure.last_attendance is some(attended) { attended.day_number() < in_leave }
+  claim every day in in_leave..=effective_day(enrollment, departure) {
     rules.is_in_leave(enrollment, day)
   }
 }

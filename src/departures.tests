@@ -20,7 +20,7 @@ test "a notice is dated back to the end of the first leave that the student didn
   expect effective_day(enrollment, departure("12-01", "09-10")) == day("09-10")
 }
 
-test "only attending the last class day finishes the term" {
+test "only attending the last meeting day finishes the term" {
   meetings = Enrollment { ..two_modules(), breaks: [span("11-26", "11-30")] }.meetings()
   expect has_finished(departure("12-01", "11-25"), meetings)
   expect not has_finished(departure("12-01", "11-24", ["12-01"]), meetings)

@@ -20,7 +20,7 @@ proof fn counts_are_of_dates(
   completed = period.progress_on(left).completed
   if completed == 0 {
     calendar.each_date_counts_once(
-      period.class_days,
+      period.course_days,
       _ => true,
       day => rules.is_to_come(enrollment, courses, left, day),
     )
@@ -29,7 +29,7 @@ proof fn counts_are_of_dates(
     prove rules.is_completed(enrollment, courses, left, latest)
 
     calendar.each_date_counts_once(
-      period.class_days,
+      period.course_days,
       day => day > latest,
       day => rules.is_to_come(enrollment, courses, left, day),
     )
@@ -115,7 +115,7 @@ spec fn are_drops_of(drops: [Drop], course: Course, enrollment: Enrollment) -> B
 // It takes a day of the scale's own period to lose any of a refund. A long break or a leave can't.
 spec fn are_on_counted_days(drops: [Drop], course: Course, enrollment: Enrollment) -> Bool {
   every drop in drops {
-    rules.is_counted(enrollment, rules.period_of(enrollment, course), drop.on.day_number())
+    rules.is_counted_day(enrollment, rules.period_of(enrollment, course), drop.on.day_number())
   }
 }
 
@@ -150,9 +150,9 @@ spec fn is_standing_of(found: Standing, enrollment: Enrollment, departure: Depar
   match found {
     :finished => is_finished
     :between_modules(next) => not is_finished and is_next_module(next, enrollment, departure)
-    :on_leave(away) => not is_finished
+    :on_leave(leave) => not is_finished
       and not is_between
-      and rules.is_away(enrollment, departure, away.return_by.day_number())
+      and rules.is_on_leave_until(enrollment, departure, leave.return_by.day_number())
     :withdrew(_) =>
       not is_finished and not is_between and not rules.is_on_leave(enrollment, departure)
   }

@@ -57,12 +57,12 @@ pub proof fn nobody_waits_forever(enrollment: Enrollment, departure: Departure, 
 
   // There's no day left to be due back on.
   prove every day: Day {
-    if rules.is_expected_in_class(enrollment, day) or rules.is_in_leave(enrollment, day) {
+    if rules.is_expected_day(enrollment, day) or rules.is_in_leave(enrollment, day) {
       day < departure.as_of.day_number()
     }
   }
 
-  prove every due: Day { not rules.is_away(enrollment, departure, due) }
+  prove every due: Day { not rules.is_on_leave_until(enrollment, departure, due) }
 }
 
 pub proof fn nobody_is_due_back_in_the_past(enrollment: Enrollment, departure: Departure) {
@@ -83,18 +83,18 @@ pub proof fn nobody_is_due_back_before_their_leave_ends(
   claim if assess(enrollment, departure) returns found {
     match found.standing {
       :between_modules(NextModule { return_by, .. }) | :on_leave(Leave { return_by }) =>
-        not is_away_on(enrollment, return_by.day_number())
-          or not is_away_on(enrollment, return_by.day_number() + 1)
+        not is_in_leave(enrollment, return_by.day_number())
+          or not is_in_leave(enrollment, return_by.day_number() + 1)
       :withdrew(_) | :finished => true
     }
   }
 
   prove every day: Int {
-    is_away_on(enrollment, day) == rules.is_in_leave(enrollment, day)
+    is_in_leave(enrollment, day) == rules.is_in_leave(enrollment, day)
   }
 }
 
-spec fn is_away_on(enrollment: Enrollment, day: Int) -> Bool {
+spec fn is_in_leave(enrollment: Enrollment, day: Int) -> Bool {
   any leave in enrollment.leaves { leave.run().first <= day <= leave.run().last }
 }
 
@@ -119,7 +119,9 @@ pub proof fn waiting_never_changes_a_withdrawal(
   }
 
   prove every due: Day {
-    if rules.is_away(enrollment, waited, due) { rules.is_away(enrollment, departure, due) }
+    if rules.is_on_leave_until(enrollment, waited, due) {
+      rules.is_on_leave_until(enrollment, departure, due)
+    }
   }
 
   prove departures.effective_day(enrollment, waited)
@@ -179,34 +181,34 @@ pub proof fn staying_away_after_a_leave_costs_nothing(
   enrollment: Enrollment,
   prompt: Departure,
   late: Departure,
-  away: Date,
+  in_leave: Date,
 ) {
-  require any leave in enrollment.leaves { leave.first <= away <= leave.last }
-  require if late.last_attendance is some(attended) { attended < away }
+  require any leave in enrollment.leaves { leave.first <= in_leave <= leave.last }
+  require if late.last_attendance is some(attended) { attended < in_leave }
   claim if assess(enrollment, prompt) returns first
       and first.standing is :withdrew(during)
-      and during.effective_date == away
+      and during.effective_date == in_leave
       and assess(enrollment, late) returns second
       and second.standing is :withdrew(after) {
     every at in 0..enrollment.courses.size { after.courses[at].refund >= during.courses[at].refund }
   }
 
-  // The late withdrawal is effective before `away`, or else has made no progress since.
+  // The late withdrawal is effective before `in_leave`, or else has made no progress since.
   left = departures.effective_day(enrollment, late)
-  departures.effective_within_leave(enrollment, late, away.day_number())
+  departures.effective_within_leave(enrollment, late, in_leave.day_number())
   if rules.has_sound_names(enrollment, late) {
     prove every course in enrollment.courses {
       rules.cents_refunded(enrollment, course, left)
-        >= rules.cents_refunded(enrollment, course, away.day_number())
+        >= rules.cents_refunded(enrollment, course, in_leave.day_number())
     } by {
       schedule = schedule_of(course, enrollment, enrollment.calendar_of(enrollment.courses))
       schedule_follows_the_rules(schedule, course, enrollment, left)
-      schedule_follows_the_rules(schedule, course, enrollment, away.day_number())
-      if left <= away.day_number() {
-        refunds.refund_never_rises(schedule, left, away.day_number())
+      schedule_follows_the_rules(schedule, course, enrollment, in_leave.day_number())
+      if left <= in_leave.day_number() {
+        refunds.refund_never_rises(schedule, left, in_leave.day_number())
       } else {
         prove every day in schedule.calendar.counted_days { not rules.is_in_leave(enrollment, day) }
-        refunds.only_counted_days_cost_anything(schedule, away.day_number(), left)
+        refunds.only_counted_days_cost_anything(schedule, in_leave.day_number(), left)
       }
     }
   }
@@ -239,13 +241,13 @@ pub proof fn a_course_that_was_taken_is_earned(
   left = departures.effective_day(enrollment, departure)
   prove every day: Int {
     rules.is_completed(enrollment, [course], left, day)
-      == rules.is_class_day(enrollment, [course], day)
+      == rules.is_course_day(enrollment, [course], day)
   }
 
   prove every day in calendar.all_days() { not rules.is_to_come(enrollment, [course], left, day) }
   completed = rules.days_completed(enrollment, [course], left)
   prove rules.days_scheduled(enrollment, [course], left) == completed
-  if rules.has_class_day(enrollment, course) and rules.has_room_for_trial(enrollment, course) {
+  if rules.has_course_day(enrollment, course) and rules.has_room_for_trial(enrollment, course) {
     // Any trial is shorter than the course, so it's over.
     prove completed == rules.length_of(enrollment, course)
     period = enrollment.calendar_of([course])
@@ -296,29 +298,29 @@ pub proof fn attending_every_class_finishes(
   open_days_are_meeting_days(enrollment)
 }
 
-// Nobody has to be back while the school is shut, if there's a `class` to come back to afterward.
+// Nobody has to be back while the school is shut, if there's a `meeting` to come back to afterward.
 pub proof fn nobody_is_due_back_in_a_break(
   enrollment: Enrollment,
   departure: Departure,
-  class: Day,
+  meeting: Day,
 ) {
-  require has_no_course_in_a_break(enrollment), is_open(enrollment, class)
-  require any course in enrollment.courses { course.dates.run().has(class) }
-  require every leave in enrollment.leaves { not leave.run().has(class) }
+  require has_no_course_in_a_break(enrollment), is_open(enrollment, meeting)
+  require any course in enrollment.courses { course.dates.run().has(meeting) }
+  require every leave in enrollment.leaves { not leave.run().has(meeting) }
   claim if assess(enrollment, departure) returns found {
     match found.standing {
       :between_modules(NextModule { return_by, .. }) | :on_leave(Leave { return_by }) =>
-        return_by.day_number() > class or is_open(enrollment, return_by.day_number())
+        return_by.day_number() > meeting or is_open(enrollment, return_by.day_number())
       :withdrew(_) | :finished => true
     }
   }
 
   open_days_are_meeting_days(enrollment)
-  prove rules.is_expected_in_class(enrollment, class)
+  prove rules.is_expected_day(enrollment, meeting)
 }
 
 // The school is open for a course on the day, or the course has no open day to meet on instead.
-spec fn has_class_on(enrollment: Enrollment, day: Int) -> Bool {
+spec fn is_meeting_day(enrollment: Enrollment, day: Int) -> Bool {
   any course in enrollment.courses {
     run = course.dates.run()
     run.first <= day <= run.last
@@ -330,47 +332,47 @@ spec fn has_class_on(enrollment: Enrollment, day: Int) -> Bool {
 // Any class after the day `after` and before the day `before` is in a leave.
 spec fn misses_nothing(enrollment: Enrollment, after: Int, before: Int) -> Bool {
   every day in after + 1..before {
-    if has_class_on(enrollment, day) {
+    if is_meeting_day(enrollment, day) {
       any leave in enrollment.leaves { leave.run().first <= day <= leave.run().last }
     }
   }
 }
 
 // A student who has given no notice and missed no class since they last `attended` isn't withdrawn
-// on the way to a leave, during it or on the way back. It takes a `class` from the leave's first
+// on the way to a leave, during it or on the way back. It takes a `meeting` from the leave's first
 // day on, which is still to come if the leave is over.
 pub proof fn going_on_leave_is_not_withdrawing(
   enrollment: Enrollment,
   departure: Departure,
   attended: Date,
   leave: Span,
-  class: Day,
+  meeting: Day,
 ) {
   require departure.last_attendance == attended
   require every notice in departure.notices { notice < attended }
   require enrollment.leaves.has(leave), attended < leave.last
   require misses_nothing(enrollment, attended.day_number(), leave.run().first)
   require misses_nothing(enrollment, leave.run().last, departure.as_of.day_number())
-  require has_class_on(enrollment, class), leave.run().first <= class
-  require departure.as_of <= leave.last or departure.as_of.day_number() <= class
+  require is_meeting_day(enrollment, meeting), leave.run().first <= meeting
+  require departure.as_of <= leave.last or departure.as_of.day_number() <= meeting
   claim if assess(enrollment, departure) returns found { found.standing is not :withdrew(_) }
 
   if rules.has_courses_with_days(enrollment) {
     // They weren't expected on any day so far, or on any up to the end of the leave.
-    meeting_days_have_class(enrollment)
+    meeting_days_follow_the_rules(enrollment)
     stopped = departures.stopped_day(departure)
     prove every day in stopped + 1..max(departure.as_of.day_number(), leave.run().last) {
-      not rules.is_expected_in_class(enrollment, day)
+      not rules.is_expected_day(enrollment, day)
     }
 
-    leaves.on_leave_until_a_class_is_missed(enrollment, departure, leave.run(), class)
+    leaves.on_leave_until_a_class_is_missed(enrollment, departure, leave.run(), meeting)
   }
 }
 
-proof fn meeting_days_have_class(enrollment: Enrollment) {
-  require every course in enrollment.courses { rules.has_class_day(enrollment, course) }
+proof fn meeting_days_follow_the_rules(enrollment: Enrollment) {
+  require every course in enrollment.courses { rules.has_course_day(enrollment, course) }
   claim every day: Day {
-    rules.is_meeting_day(enrollment, day) == has_class_on(enrollment, day)
+    rules.is_meeting_day(enrollment, day) == is_meeting_day(enrollment, day)
   }
 
   breaks = enrollment.breaks.map(span => span.run())
@@ -392,7 +394,7 @@ spec fn had_met(enrollment: Enrollment, departure: Departure, course: Course) ->
   any day: Day {
     course.dates.run().has(day)
       and day <= departures.stopped_day(departure)
-      and has_class_on(enrollment, day)
+      and is_meeting_day(enrollment, day)
   }
 }
 
@@ -409,23 +411,23 @@ spec fn is_soon_enough(enrollment: Enrollment, departure: Departure, later: Cour
 }
 
 proof fn begun_courses_had_met(enrollment: Enrollment, departure: Departure) {
-  require every course in enrollment.courses { rules.has_class_day(enrollment, course) }
+  require every course in enrollment.courses { rules.has_course_day(enrollment, course) }
   claim every course in enrollment.courses {
     rules.has_begun(enrollment, course, departures.stopped_day(departure))
       == had_met(enrollment, departure, course)
   }
 
-  meeting_days_have_class(enrollment)
+  meeting_days_follow_the_rules(enrollment)
 }
 
 // A student who has confirmed a module that's soon enough, and has given no notice since, isn't
-// withdrawn until they miss a class from its first date on. It takes a `class` from that date on,
+// withdrawn until they miss a class from its first date on. It takes a `meeting` from that date on,
 // which is either still to come or in a leave that has lasted ever since.
 pub proof fn a_confirmed_student_is_waited_for(
   enrollment: Enrollment,
   departure: Departure,
   later: Course,
-  class: Day,
+  meeting: Day,
 ) {
   require enrollment.courses.has(later), not had_met(enrollment, departure, later)
   require is_soon_enough(enrollment, departure, later)
@@ -435,22 +437,22 @@ pub proof fn a_confirmed_student_is_waited_for(
   }
 
   require misses_nothing(enrollment, later.dates.run().first - 1, departure.as_of.day_number())
-  require has_class_on(enrollment, class), later.dates.run().first <= class
-  require departure.as_of.day_number() <= class
-    or every day in class..=departure.as_of.day_number() { is_away_on(enrollment, day) }
+  require is_meeting_day(enrollment, meeting), later.dates.run().first <= meeting
+  require departure.as_of.day_number() <= meeting
+    or every day in meeting..=departure.as_of.day_number() { is_in_leave(enrollment, day) }
   claim if assess(enrollment, departure) returns found { found.standing is not :withdrew(_) }
 
   if rules.has_courses_with_days(enrollment) {
-    meeting_days_have_class(enrollment)
+    meeting_days_follow_the_rules(enrollment)
     begun_courses_had_met(enrollment, departure)
     prove rules.is_confirmed_within_gap(enrollment, departure, later)
     first = later.dates.run().first
     today = departure.as_of.day_number()
     prove every day: Int {
-      is_away_on(enrollment, day) == rules.is_in_leave(enrollment, day)
+      is_in_leave(enrollment, day) == rules.is_in_leave(enrollment, day)
     }
 
-    modules.not_overdue_until_a_class_is_missed(enrollment, first, today, class)
+    modules.not_overdue_until_a_class_is_missed(enrollment, first, today, meeting)
     prove rules.is_between_modules(enrollment, departure)
   }
 }
@@ -469,44 +471,45 @@ pub proof fn nobody_waits_beyond_the_gap(enrollment: Enrollment, departure: Depa
   if rules.has_courses_with_days(enrollment) { begun_courses_had_met(enrollment, departure) }
 }
 
-// `class` is the term's last day of class. Unless the student finished, or gave a notice between
+// `meeting` is the term's last meeting day. Unless the student finished, or gave a notice between
 // then and the end of their courses, it's after the effective date or in a leave. So a notice after
 // every course has ended can't complete it.
 pub proof fn a_late_notice_never_completes_the_term(
   enrollment: Enrollment,
   departure: Departure,
-  class: Day,
+  meeting: Day,
 ) {
-  require has_class_on(enrollment, class)
+  require is_meeting_day(enrollment, meeting)
   require every day: Day {
-    if has_class_on(enrollment, day) { day <= class }
+    if is_meeting_day(enrollment, day) { day <= meeting }
   }
 
   require every notice in departure.notices {
-    notice.day_number() < class or every course in enrollment.courses { course.dates.last < notice }
+    notice.day_number() < meeting
+      or every course in enrollment.courses { course.dates.last < notice }
   }
 
   claim if assess(enrollment, departure) returns found and found.standing is not :finished {
     found.days_completed < found.days_scheduled
       and if found.standing is :withdrew(withdrawal) {
-        withdrawal.effective_date.day_number() < class
-          or any leave in enrollment.leaves { leave.run().has(class) }
+        withdrawal.effective_date.day_number() < meeting
+          or any leave in enrollment.leaves { leave.run().has(meeting) }
       }
   }
 
   if rules.are_sound(enrollment, departure) and not rules.has_finished(enrollment, departure) {
-    meeting_days_have_class(enrollment)
+    meeting_days_follow_the_rules(enrollment)
     left = departures.effective_day(enrollment, departure)
-    prove if departure.last_attendance is some(attended) { attended.day_number() < class }
+    prove if departure.last_attendance is some(attended) { attended.day_number() < meeting }
 
     // Only a leave without a return lets such a notice in, and it's dated back to that leave.
-    prove class > left or rules.stayed_away(enrollment, departure)
-    prove every day in class..=left { rules.is_in_leave(enrollment, day) }
-    prove class > left or any leave in enrollment.leaves { leave.run().has(class) }
-    prove rules.is_to_come(enrollment, enrollment.courses, left, class)
+    prove meeting > left or rules.stayed_away(enrollment, departure)
+    prove every day in meeting..=left { rules.is_in_leave(enrollment, day) }
+    prove meeting > left or any leave in enrollment.leaves { leave.run().has(meeting) }
+    prove rules.is_to_come(enrollment, enrollment.courses, left, meeting)
     term = enrollment.calendar_of(enrollment.courses)
     counts_are_of_dates(enrollment, enrollment.courses, term, left)
-    prove term.class_days.has(class)
+    prove term.course_days.has(meeting)
     prove term.progress_on(left).remaining > 0
   }
 }

@@ -1,7 +1,7 @@
 // Approved leave: which leaves hold off a withdrawal, and when the student is due back.
 part leave_lemmas
 
-import ./calendar { Calendar }
+import ./calendar { Meetings }
 import ./departures { stopped_day }
 import ./records { Departure, Enrollment }
 import ./rules
@@ -13,9 +13,9 @@ const max_missed_days = 6
 // If the student is on leave, returns the day by which they have to be back. That's the first
 // meeting day after the last leave that holds off their withdrawal, or that leave's last day if the
 // term has no more.
-pub fn due_from_leave(enrollment: Enrollment, departure: Departure, meetings: Calendar) -> Day? {
+pub fn due_from_leave(enrollment: Enrollment, departure: Departure, meetings: Meetings) -> Day? {
   proved require meetings == enrollment.meetings()
-  claim if result is some(due) { rules.is_away(enrollment, departure, due) }
+  claim if result is some(due) { rules.is_on_leave_until(enrollment, departure, due) }
   claim if result is none { not rules.is_on_leave(enrollment, departure) }
 
   // A notice ends a leave, unless the student came to class on a later day.
@@ -23,7 +23,7 @@ pub fn due_from_leave(enrollment: Enrollment, departure: Departure, meetings: Ca
   if departure.notices.any(notice => notice.day_number() >= stopped) { return none }
 
   latest = try last_leave_holding_off(enrollment, stopped, meetings)
-  due = meetings.counted_days.first_where(day => day > latest.last) else latest.last
+  due = meetings.expected_days.first_where(day => day > latest.last) else latest.last
   prove every day: Day {
     rules.is_first_day_back(enrollment, latest.last + 1, latest.last, day) == (day == due)
   } by {
@@ -34,7 +34,7 @@ pub fn due_from_leave(enrollment: Enrollment, departure: Departure, meetings: Ca
 }
 
 // This doesn't depend on the date of the assessment, so waiting can't undo a withdrawal.
-fn last_leave_holding_off(enrollment: Enrollment, attended: Day, meetings: Calendar) -> Run? {
+fn last_leave_holding_off(enrollment: Enrollment, attended: Day, meetings: Meetings) -> Run? {
   proved require meetings == enrollment.meetings()
   claim if result is some(latest) { rules.holds_off(enrollment, attended, latest) }
   claim every leave: Run {
@@ -44,20 +44,20 @@ fn last_leave_holding_off(enrollment: Enrollment, attended: Day, meetings: Calen
   }
 
   prove every before: Day {
-    meetings.counted_between(attended, before) == rules.days_missed(enrollment, attended, before)
+    meetings.expected_between(attended, before) == rules.days_missed(enrollment, attended, before)
   } by {
     calendar.each_date_counts_once(
-      meetings.counted_days,
+      meetings.expected_days,
       day => attended < day < before,
       day => rules.is_missed(enrollment, attended, before, day),
     )
   }
 
-  last_meeting = try meetings.class_days.last()
+  last_meeting = try meetings.meeting_days.last()
   whole_leaves(enrollment).last_where(leave => {
     leave.last > attended
       and leave.first <= last_meeting
-      and meetings.counted_between(attended, leave.first) <= max_missed_days
+      and meetings.expected_between(attended, leave.first) <= max_missed_days
   })
 }
 
@@ -79,14 +79,14 @@ pub fn leave_without_return(enrollment: Enrollment, departure: Departure) -> Run
   leaves.first_where(leave => leave.last > attended.day_number())
 }
 
-// The last day of the leave that covers the term's last day of class, if one does.
-pub fn end_of_leave_over_last_class(enrollment: Enrollment, meetings: Calendar) -> Day? {
+// The last day of the leave that covers the term's last meeting day, if one does.
+pub fn end_of_leave_over_last_meeting(enrollment: Enrollment, meetings: Meetings) -> Day? {
   proved require meetings == enrollment.meetings()
   claim every day: Day {
-    rules.ends_leave_over_last_class(enrollment, day) == (result == day)
+    rules.ends_leave_over_last_meeting(enrollment, day) == (result == day)
   }
 
-  last_meeting = try meetings.class_days.last()
+  last_meeting = try meetings.meeting_days.last()
   whole_leaves(enrollment).first_where(leave => leave.has(last_meeting))?.last
 }
 

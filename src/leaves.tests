@@ -1,7 +1,7 @@
 import ./samples { day, departure, span, two_modules }
 import ./spans { Span }
 
-test "a leave lasts until the next counted day, unless the student returns or gives notice" {
+test "a leave lasts until the next meeting day, unless the student returns or gives notice" {
   enrollment = Enrollment { ..two_modules(), leaves: [span("09-21", "09-30")] }
   meetings = enrollment.meetings()
   expect due_from_leave(enrollment, departure(each("09-20", "09-21", "11-01"), "09-18"), meetings)
@@ -38,7 +38,7 @@ test "the days between modules aren't missed" {
   expect due_with([span("11-05", "11-10")], departure("10-01", "09-27")) is none
 }
 
-test "a leave has to begin by the last class, but leaves that touch are one" {
+test "a leave has to begin by the last meeting day, but leaves that touch are one" {
   student = departure("11-29", "11-28")
   expect due_with([span("11-30", "12-05")], student) == day("12-05")
   expect due_with([span("12-01", "12-05")], student) is none

@@ -158,7 +158,7 @@ test "a student with a weekend between two leaves is due back after the second" 
   with_tool(() => expect_report(with_leaves(example_on("09-12", "09-11"), leaves), expected))
 }
 
-test "a leave that begins after the last class holds nothing off" with scenarios {
+test "a leave that begins after the last meeting day holds nothing off" with scenarios {
   expected = """
     Withdrew, effective 2026-12-09
     Days completed: 92 of 94 scheduled
@@ -777,7 +777,7 @@ test "a module that opens in a break is still ahead after a late exam" with scen
   with_tool(() => expect_report(input, expected))
 }
 
-test "a student who stops on its first day of class has begun it" with scenarios {
+test "a student who stops on its first meeting day has begun it" with scenarios {
   expected = """
     Withdrew, effective 2026-10-26
     Days completed: 48 of 94 scheduled

@@ -47,7 +47,7 @@ fn Case.break_length(self, day: Int) -> Int {
   last - first + 1
 }
 
-fn Case.has_class(self, classes: [Class], day: Int) -> Bool {
+fn Case.is_course_day(self, classes: [Class], day: Int) -> Bool {
   classes.any(class => class.days.has(day)) and @break_length(day) < @long_break
 }
 
@@ -55,27 +55,27 @@ fn Case.is_all_in_breaks(self, class: Class) -> Bool {
   every day in class.days.first..=class.days.last { @break_length(day) > 0 }
 }
 
-fn Case.meets_on(self, day: Int) -> Bool {
+fn Case.is_meeting_day(self, day: Int) -> Bool {
   @classes.any(class => {
-    @has_class([class], day) and (@break_length(day) == 0 or @is_all_in_breaks(class))
+    @is_course_day([class], day) and (@break_length(day) == 0 or @is_all_in_breaks(class))
   })
 }
 
-fn Case.is_on_leave(self, day: Int) -> Bool { @leaves.any(leave => leave.has(day)) }
+fn Case.is_in_leave(self, day: Int) -> Bool { @leaves.any(leave => leave.has(day)) }
 
 fn Case.counts(self, classes: [Class], left: Int) -> (Int, Int) {
-  var completed = 0, scheduled = 0, days_away = 0
+  var completed = 0, scheduled = 0, days_in_leave = 0
   for day in 0..horizon {
-    if not @has_class(classes, day) { continue }
+    if not @is_course_day(classes, day) { continue }
     scheduled += 1
     if day > left { continue }
 
-    if @is_on_leave(day) {
-      days_away += 1
+    if @is_in_leave(day) {
+      days_in_leave += 1
     } else {
       completed += 1
-      scheduled -= days_away
-      days_away = 0
+      scheduled -= days_in_leave
+      days_in_leave = 0
     }
   }
 
@@ -128,7 +128,7 @@ fn Case.course_refund(self, class: Class, left: Int) -> CourseRefund {
 
 fn Case.first_day_back(self, from: Int) -> Int? {
   for day in from..horizon {
-    if @meets_on(day) and not @is_on_leave(day) { return day }
+    if @is_meeting_day(day) and not @is_in_leave(day) { return day }
   }
 
   none
@@ -139,13 +139,13 @@ fn Case.days_confirmed(self, class: Class) -> List<Int> {
 }
 
 fn Case.meets_from(self, first: Int) -> Bool {
-  any day in first..horizon { @meets_on(day) }
+  any day in first..horizon { @is_meeting_day(day) }
 }
 
-fn Case.end_of_leave_over_last_class(self) -> Int {
+fn Case.end_of_leave_over_last_meeting(self) -> Int {
   var day = 0
   while @meets_from(day + 1) { day += 1 }
-  while @is_on_leave(day + 1) { day += 1 }
+  while @is_in_leave(day + 1) { day += 1 }
   day
 }
 
@@ -153,10 +153,10 @@ fn Case.end_of_leave_over_last_class(self) -> Int {
 fn Case.leaves_ahead(self, stopped: Int) -> List<(Stretch, Int)> {
   var found = List<(Stretch, Int)>(), first = 0, missed = 0
   for day in 0..horizon {
-    if not @is_on_leave(day) {
+    if not @is_in_leave(day) {
       first = day + 1
-      if day > stopped and @meets_on(day) { missed += 1 }
-    } else if day > stopped and not @is_on_leave(day + 1) {
+      if day > stopped and @is_meeting_day(day) { missed += 1 }
+    } else if day > stopped and not @is_in_leave(day + 1) {
       found.push((Stretch { first, last: day }, missed))
     }
   }
@@ -177,7 +177,7 @@ fn Case.has_finished(self) -> Bool { @attended is some(day) and not @meets_from(
 
 fn Case.has_begun(self, class: Class, stopped: Int) -> Bool {
   for day in class.days.first..=class.days.last {
-    if @meets_on(day) { return stopped >= day }
+    if @is_meeting_day(day) { return stopped >= day }
   }
 
   panic("a class that never meets is refused")
@@ -192,7 +192,7 @@ fn Case.standing(self, stopped: Int, left: Int) -> Standing {
     confirmed = @days_confirmed(class).max() else continue
     first = class.days.first
     is_near = first - gap_start <= @gap
-    due = @first_day_back(first) else @end_of_leave_over_last_class()
+    due = @first_day_back(first) else @end_of_leave_over_last_meeting()
     is_taken_back = @notices.any(day => day > confirmed)
     if not @has_begun(class, stopped) and is_near and @today <= due and not is_taken_back {
       return :between_modules(NextModule { course: class.name, return_by: date_of(due) })
@@ -213,7 +213,7 @@ fn Case.standing(self, stopped: Int, left: Int) -> Standing {
 // Walks on from the last attendance to `latest`, but stops where a leave ends.
 fn Case.effective_day(self, latest: Int) -> Int {
   for day in (@attended else -1) + 1..latest {
-    if @is_on_leave(day) and not @is_on_leave(day + 1) { return day }
+    if @is_in_leave(day) and not @is_in_leave(day + 1) { return day }
   }
 
   latest
@@ -503,7 +503,7 @@ test "the cases reach every standing, and each matches the model's" {
 fn Case.rarities(self) -> List<Text> {
   if not @mistakes().is_empty() {
     return @mistakes().map(mistake => match mistake {
-      :no_class_days => "no class days"
+      :no_class_days => "no course days"
       :course_in_long_break(_) => "all in a long break"
       :late_notice(_) => "a notice after the term"
       else => "attended before the term"
@@ -522,7 +522,7 @@ fn Case.rarities(self) -> List<Text> {
   }
 
   for class in @classes {
-    if @has_class([class], class.days.first) and @break_length(class.days.first) > 0 {
+    if @is_course_day([class], class.days.first) and @break_length(class.days.first) > 0 {
       found.push(
         if @is_all_in_breaks(class) { "all in a short break" } else { "begins in a short break" }
       )
@@ -532,7 +532,7 @@ fn Case.rarities(self) -> List<Text> {
   if @attended is some(attended) and @notices.is_empty() and @meets_from(attended + 1) {
     for at, (leave, missed) in @leaves_ahead(attended) {
       if not @meets_from(leave.first) {
-        found.push("a leave after the last class")
+        found.push("a leave after the last meeting day")
         continue
       }
 
@@ -668,8 +668,8 @@ fn Case.trial_rarities(self, found: Assessment?) -> List<Text> {
     if @class_counts(class, left).0 > class.trial { rare.push("the term is further on") }
     if class.trial == @counts([class], -1).1 - 1 { rare.push("the longest") }
     if @counts([class], left).0 == class.trial and left < class.days.last {
-      if @is_on_leave(left) { rare.push("held open by a leave") }
-      if not @has_class([class], left) { rare.push("held open by a long break") }
+      if @is_in_leave(left) { rare.push("held open by a leave") }
+      if not @is_course_day([class], left) { rare.push("held open by a long break") }
     }
   }
 

@@ -1,8 +1,8 @@
 // Whether a student is only between modules, and when they're due at the next.
 part module_lemmas
 
-import ./calendar { Calendar }
-import ./leaves { end_of_leave_over_last_class, first_day_back_is_listed, whole_leaves }
+import ./calendar { Meetings }
+import ./leaves { end_of_leave_over_last_meeting, first_day_back_is_listed, whole_leaves }
 import ./departures { stopped_day }
 import ./records { Course, Departure, Enrollment, Gap }
 import ./rules
@@ -13,7 +13,7 @@ import ./spans { Day, Run }
 pub fn next_module(
   enrollment: Enrollment,
   departure: Departure,
-  meetings: Calendar,
+  meetings: Meetings,
 ) -> (Course, Day)? {
   proved require meetings == enrollment.meetings()
   claim if result is some((next, due)) {
@@ -52,14 +52,14 @@ pub fn next_module(
 // What decides whether a student is awaited at a module. It's worked out once for all of them.
 type Wait {
   departure: read Departure,
-  meetings: read Calendar,
+  meetings: read Meetings,
   stopped: Day,
   gap_start: Day,
   allowed_gap_days: Gap,
-  leave_end: Day?,  // of the leave that covers the term's last day of class
+  leave_end: Day?,  // of the leave that covers the term's last meeting day
 }
 
-fn Wait.new(enrollment: Enrollment, departure: Departure, meetings: Calendar) -> Wait {
+fn Wait.new(enrollment: Enrollment, departure: Departure, meetings: Meetings) -> Wait {
   proved require meetings == enrollment.meetings()
   claim every course in enrollment.courses, due: Day {
     rules.is_awaited(enrollment, departure, course, due) == (result.due_if_awaited(course) == due)
@@ -72,7 +72,7 @@ fn Wait.new(enrollment: Enrollment, departure: Departure, meetings: Calendar) ->
     stopped,
     gap_start: end_of_begun_courses(enrollment, stopped, meetings) else stopped,
     allowed_gap_days: enrollment.allowed_gap_days,
-    leave_end: end_of_leave_over_last_class(enrollment, meetings),
+    leave_end: end_of_leave_over_last_meeting(enrollment, meetings),
   }
 
   prove every course in enrollment.courses, due: Day {
@@ -102,23 +102,25 @@ fn Wait.is_confirmed_within_gap(self, course: Course) -> Bool {
     and is_confirmed(@departure, course)
 }
 
-// A break or a leave at a module's start puts off the day to be back by. If every class that's left
-// is in a leave, it's the end of that leave.
+// A break or a leave at a module's start puts off the day to be back by. If no expected day is
+// left, it's `leave_end`.
 fn Wait.due_at(self, course: Course) -> Day? {
   first = course.dates.first.day_number()
-  @meetings.counted_days.first_where(day => day >= first) else @leave_end
+  @meetings.expected_days.first_where(day => day >= first) else @leave_end
 }
 
-// A course is begun on its first day of class, whether or not the student is on leave that day.
-fn has_begun(course: Course, stopped: Day, meetings: Calendar) -> Bool {
-  claim result == any day in meetings.class_days { course.dates.run().has(day) and day <= stopped }
+// A course is begun on its first meeting day, whether or not the student is on leave that day.
+fn has_begun(course: Course, stopped: Day, meetings: Meetings) -> Bool {
+  claim result
+    == any day in meetings.meeting_days { course.dates.run().has(day) and day <= stopped }
 
   run = course.dates.run()
-  run.first <= stopped and meetings.has_class_during(Run { ..run, last: min(run.last, stopped) })
+  run.first <= stopped
+    and meetings.has_meeting_day_during(Run { ..run, last: min(run.last, stopped) })
 }
 
 // The latest last date of the courses that had begun by `stopped`, if any had.
-fn end_of_begun_courses(enrollment: Enrollment, stopped: Day, meetings: Calendar) -> Day? {
+fn end_of_begun_courses(enrollment: Enrollment, stopped: Day, meetings: Meetings) -> Day? {
   proved require meetings == enrollment.meetings()
   claim if result is some(end) {
     any course in enrollment.courses {

@@ -22,7 +22,7 @@ test "the gap runs from the end of the module that was left, and includes its la
   expect Enrollment { ..two_modules(), allowed_gap_days: 31 }.awaits(student) == "nothing"
 }
 
-test "it runs from the day that the student stopped only if they had begun no course" {
+test "the gap runs from the day that the student stopped only if they had begun no course" {
   enrollment = Enrollment {
     ..two_modules(),
     breaks: [span("09-01", "09-03")],
@@ -39,7 +39,7 @@ test "it runs from the day that the student stopped only if they had begun no co
   expect Enrollment { ..enrollment, allowed_gap_days: 59 }.awaits(not_begun) == "nothing"
 }
 
-test "a confirmation lapses once the module's first counted day is missed" {
+test "a confirmation lapses once the module's first meeting day is missed" {
   expect two_modules().awaits(confirmed_as_of("11-01")) == "Biology"
   expect two_modules().awaits(confirmed_as_of("11-02")) == "nothing"
 
@@ -48,7 +48,7 @@ test "a confirmation lapses once the module's first counted day is missed" {
   expect late_start.awaits(confirmed_as_of("11-05")) == "nothing"
 }
 
-test "a module is begun on its first day of class, even if the student is on leave then" {
+test "a module is begun on its first meeting day, even if the student is on leave then" {
   enrollment = Enrollment {
     ..two_modules(),
     breaks: [span("11-01", "11-02")],

@@ -1,6 +1,6 @@
 // What the bursar supplies, and the mistakes in it that src/refusals.stet refuses.
 import time { Date }
-import ./calendar { Calendar }
+import ./calendar { Calendar, Meetings }
 import ./rules
 import ./scales { Amount, Scale }
 import ./spans { Day, Length, Span }
@@ -42,18 +42,18 @@ pub fn Enrollment.calendar_of(self, courses: [Course]) -> Calendar {
 
 // The days of the term on which a student can be in class. A short break counts toward the refund,
 // but only a course that's wholly inside it meets then.
-pub fn Enrollment.meetings(self) -> Calendar {
+pub fn Enrollment.meetings(self) -> Meetings {
   claim every day: Day {
-    result.class_days.has(day) == rules.is_meeting_day(self, day)
+    result.meeting_days.has(day) == rules.is_meeting_day(self, day)
   }
 
   claim every day: Day {
-    result.counted_days.has(day) == rules.is_expected_in_class(self, day)
+    result.expected_days.has(day) == rules.is_expected_day(self, day)
   }
 
   breaks = @breaks.map(span => span.run())
   in_breaks = spans.runs_inside(@courses.map(course => course.dates.run()), breaks)
-  @calendar_of(@courses).only(day => {
+  Meetings.new(@calendar_of(@courses), day => {
     not breaks.any(run => run.has(day)) or in_breaks.any(run => run.has(day))
   })
 }
@@ -88,7 +88,7 @@ pub data Account {
 }
 
 pub type Problem =
-  | no_class_days
+  | no_class_days  // There are no course days. Callers may match on this name, so it stays.
   | course_in_long_break(Text)
   | trial_too_long(Text)
   | repeated_course(Text)

@@ -1,6 +1,6 @@
 // Every refusal of the records. Each check fails with a `Problem` for the mistakes in its name.
 import time { Date }
-import ./calendar { Calendar }
+import ./calendar { Calendar, Meetings }
 import ./leaves { leave_without_return }
 import ./departures { has_finished }
 import ./records { Account, Course, Departure, Enrollment, Problem }
@@ -56,13 +56,13 @@ pub fn check_courses_have_days(enrollment: Enrollment, term: Calendar) {
   claim if fails Problem(problem) { rules.has_course_problem(enrollment, problem) }
 
   prove every course in enrollment.courses {
-    term.has_class_during(course.dates.run()) == rules.has_class_day(enrollment, course)
+    term.has_course_day_during(course.dates.run()) == rules.has_course_day(enrollment, course)
   }
 
-  if term.class_days.is_empty() { fail Problem.no_class_days }
+  if term.course_days.is_empty() { fail Problem.no_class_days }
 
   for course in enrollment.courses {
-    if not term.has_class_during(course.dates.run()) {
+    if not term.has_course_day_during(course.dates.run()) {
       fail Problem.course_in_long_break(course.name)
     }
   }
@@ -75,17 +75,17 @@ pub fn check_trial_lengths(enrollment: Enrollment, term: Calendar) {
   claim if fails Problem(problem) { rules.has_course_problem(enrollment, problem) }
 
   prove every course in enrollment.courses {
-    term.class_days_during(course.dates.run()) == rules.length_of(enrollment, course)
+    term.course_days_during(course.dates.run()) == rules.length_of(enrollment, course)
   } by {
     calendar.each_date_counts_once(
-      term.class_days,
+      term.course_days,
       day => course.dates.run().has(day),
-      day => rules.is_class_day(enrollment, [course], day),
+      day => rules.is_course_day(enrollment, [course], day),
     )
   }
 
   too_long = enrollment.courses.first_where(course => {
-    course.trial_days > 0 and course.trial_days >= term.class_days_during(course.dates.run())
+    course.trial_days > 0 and course.trial_days >= term.course_days_during(course.dates.run())
   })
 
   if too_long is some(course) { fail Problem.trial_too_long(course.name) }
@@ -105,7 +105,7 @@ pub fn check_no_early_attendance(enrollment: Enrollment, departure: Departure) {
 
 // A first notice that's after every course would complete the term, however early the student
 // stopped coming. It's harmless if they finished, or if it's dated back to a leave.
-pub fn check_no_late_notice(enrollment: Enrollment, departure: Departure, meetings: Calendar) {
+pub fn check_no_late_notice(enrollment: Enrollment, departure: Departure, meetings: Meetings) {
   proved require meetings == enrollment.meetings()
   claim succeeds == rules.has_no_late_notice(enrollment, departure)
   claim if fails Problem(problem) { rules.has_problem(enrollment, departure, problem) }
@@ -118,12 +118,12 @@ pub fn check_no_late_notice(enrollment: Enrollment, departure: Departure, meetin
   }
 }
 
-// The student never came back from a leave that began by the last day of class.
-fn stayed_away(enrollment: Enrollment, departure: Departure, meetings: Calendar) -> Bool {
+// The student never came back from a leave that began by the last meeting day.
+fn stayed_away(enrollment: Enrollment, departure: Departure, meetings: Meetings) -> Bool {
   proved require meetings == enrollment.meetings()
   claim result == rules.stayed_away(enrollment, departure)
 
-  last_meeting = meetings.class_days.last() else return false
+  last_meeting = meetings.meeting_days.last() else return false
   leave = leave_without_return(enrollment, departure) else return false
   leave.first <= last_meeting
 }

@@ -28,12 +28,12 @@ pub spec fn has_problem(enrollment: Enrollment, departure: Departure, problem: P
 pub spec fn has_course_problem(enrollment: Enrollment, problem: Problem) -> Bool {
   courses = enrollment.courses
   match problem {
-    :no_class_days => every day: Day { not is_class_day(enrollment, courses, day) }
-    :course_in_long_break(name) => (any course in courses { has_class_day(enrollment, course) })
+    :no_class_days => every day: Day { not is_course_day(enrollment, courses, day) }
+    :course_in_long_break(name) => (any course in courses { has_course_day(enrollment, course) })
       and any at in 0..courses.size {
         courses[at].name == name
-          and not has_class_day(enrollment, courses[at])
-          and every earlier in 0..at { has_class_day(enrollment, courses[earlier]) }
+          and not has_course_day(enrollment, courses[at])
+          and every earlier in 0..at { has_course_day(enrollment, courses[earlier]) }
       }
     :trial_too_long(name) => any course in courses {
       course.name == name and not has_room_for_trial(enrollment, course)
@@ -107,7 +107,7 @@ pub spec fn has_no_future_date(departure: Departure) -> Bool {
     and if departure.last_attendance is some(attended) { attended <= departure.as_of }
 }
 
-pub spec fn has_class_day(enrollment: Enrollment, course: Course) -> Bool {
+pub spec fn has_course_day(enrollment: Enrollment, course: Course) -> Bool {
   any day: Day {
     course.dates.first.day_number() <= day <= course.dates.last.day_number()
       and not is_in_long_break(enrollment, day)
@@ -117,12 +117,12 @@ pub spec fn has_class_day(enrollment: Enrollment, course: Course) -> Bool {
 // There's a course, and each one has a day outside the long breaks.
 pub spec fn has_courses_with_days(enrollment: Enrollment) -> Bool {
   enrollment.courses.size > 0
-    and every course in enrollment.courses { has_class_day(enrollment, course) }
+    and every course in enrollment.courses { has_course_day(enrollment, course) }
 }
 
 // A course's length includes its days of leave, but not its long breaks.
 pub spec fn length_of(enrollment: Enrollment, course: Course) -> Int {
-  all_days().count(day => is_class_day(enrollment, [course], day))
+  all_days().count(day => is_course_day(enrollment, [course], day))
 }
 
 pub spec fn has_room_for_trial(enrollment: Enrollment, course: Course) -> Bool {
@@ -192,36 +192,36 @@ pub spec fn ends_leave_without_return(
 }
 
 // One of the courses covers the day, and it isn't in a long break.
-pub spec fn is_class_day(enrollment: Enrollment, courses: [Course], day: Int) -> Bool {
+pub spec fn is_course_day(enrollment: Enrollment, courses: [Course], day: Int) -> Bool {
   spans.covers(courses.map(course => course.dates.run()), day)
     and not is_in_long_break(enrollment, day)
 }
 
-pub spec fn is_counted(enrollment: Enrollment, courses: [Course], day: Int) -> Bool {
-  is_class_day(enrollment, courses, day) and not is_in_leave(enrollment, day)
+pub spec fn is_counted_day(enrollment: Enrollment, courses: [Course], day: Int) -> Bool {
+  is_course_day(enrollment, courses, day) and not is_in_leave(enrollment, day)
 }
 
-// A class day that's in no break, unless it belongs to a course whose days are all in breaks.
+// A course day that's in no break, unless it belongs to a course whose days are all in breaks.
 pub spec fn is_meeting_day(enrollment: Enrollment, day: Int) -> Bool {
   breaks = enrollment.breaks.map(span => span.run())
-  is_class_day(enrollment, enrollment.courses, day)
+  is_course_day(enrollment, enrollment.courses, day)
     and (not spans.covers(breaks, day)
       or any run in enrollment.courses.map(course => course.dates.run()) {
         run.first <= day <= run.last and spans.covers_all(breaks, run.first, run.last)
       })
 }
 
-pub spec fn is_expected_in_class(enrollment: Enrollment, day: Int) -> Bool {
+pub spec fn is_expected_day(enrollment: Enrollment, day: Int) -> Bool {
   is_meeting_day(enrollment, day) and not is_in_leave(enrollment, day)
 }
 
 pub spec fn is_completed(enrollment: Enrollment, courses: [Course], left: Int, day: Int) -> Bool {
-  day <= left and is_counted(enrollment, courses, day)
+  day <= left and is_counted_day(enrollment, courses, day)
 }
 
-// A class day that's after every completed day.
+// A course day that's after every completed day.
 pub spec fn is_to_come(enrollment: Enrollment, courses: [Course], left: Int, day: Int) -> Bool {
-  is_class_day(enrollment, courses, day)
+  is_course_day(enrollment, courses, day)
     and every other in day..=left { not is_completed(enrollment, courses, left, other) }
 }
 
@@ -284,22 +284,22 @@ pub spec fn has_finished(enrollment: Enrollment, departure: Departure) -> Bool {
 }
 
 pub spec fn is_expected_from(enrollment: Enrollment, from: Int) -> Bool {
-  any day: Day { day >= from and is_expected_in_class(enrollment, day) }
+  any day: Day { day >= from and is_expected_day(enrollment, day) }
 }
 
 // `due` is the first day from `from` on when they're expected, or `otherwise` if there isn't one.
 pub spec fn is_first_day_back(enrollment: Enrollment, from: Int, otherwise: Int, due: Int) -> Bool {
   if is_expected_from(enrollment, from) {
     due >= from
-      and is_expected_in_class(enrollment, due)
-      and every day in from..due { not is_expected_in_class(enrollment, day) }
+      and is_expected_day(enrollment, due)
+      and every day in from..due { not is_expected_day(enrollment, day) }
   } else {
     due == otherwise
   }
 }
 
 // `end` is the last day of the leave that covers the term's last meeting day.
-pub spec fn ends_leave_over_last_class(enrollment: Enrollment, end: Int) -> Bool {
+pub spec fn ends_leave_over_last_meeting(enrollment: Enrollment, end: Int) -> Bool {
   any last: Day {
     is_meeting_day(enrollment, last)
       and (every day: Day {
@@ -312,12 +312,12 @@ pub spec fn ends_leave_over_last_class(enrollment: Enrollment, end: Int) -> Bool
 }
 
 // For a module that begins on the day `first`, the student is due on the first day from then on
-// when they're expected. If there's none, it's the end of the leave over the last class.
+// when they're expected. If there's none, it's the end of the leave over the last meeting day.
 pub spec fn is_due_at_module(enrollment: Enrollment, first: Int, due: Int) -> Bool {
   if is_expected_from(enrollment, first) {
     is_first_day_back(enrollment, first, first, due)
   } else {
-    ends_leave_over_last_class(enrollment, due)
+    ends_leave_over_last_meeting(enrollment, due)
   }
 }
 
@@ -384,7 +384,7 @@ pub spec fn is_whole_leave(enrollment: Enrollment, leave: Run) -> Bool {
 }
 
 pub spec fn is_missed(enrollment: Enrollment, attended: Int, before: Int, day: Int) -> Bool {
-  attended < day < before and is_expected_in_class(enrollment, day)
+  attended < day < before and is_expected_day(enrollment, day)
 }
 
 pub spec fn days_missed(enrollment: Enrollment, attended: Int, before: Int) -> Int {
@@ -409,7 +409,7 @@ pub spec fn has_notice_in_force(departure: Departure) -> Bool {
 
 // No notice is in force. The student is due back on the day `due`, which hasn't passed, from the
 // last leave that holds off their withdrawal.
-pub spec fn is_away(enrollment: Enrollment, departure: Departure, due: Int) -> Bool {
+pub spec fn is_on_leave_until(enrollment: Enrollment, departure: Departure, due: Int) -> Bool {
   stopped = stopped_day(departure)
   not has_notice_in_force(departure) and departure.as_of.day_number() <= due and any leave: Run {
     holds_off(enrollment, stopped, leave)
@@ -421,7 +421,7 @@ pub spec fn is_away(enrollment: Enrollment, departure: Departure, due: Int) -> B
 }
 
 pub spec fn is_on_leave(enrollment: Enrollment, departure: Departure) -> Bool {
-  any due: Day { is_away(enrollment, departure, due) }
+  any due: Day { is_on_leave_until(enrollment, departure, due) }
 }
 
 // The share of aid that so many days earn, in tenths of a percent.

@@ -17,7 +17,7 @@ test "a step includes its own percentage, and nothing past it" {
 
 test "a third is past 33.33 percent" { expect percent_after(1, 3) == 0 }
 
-test "a period with no class days hasn't begun" { expect percent_after(0, 0) == 100 }
+test "a period with no course days hasn't begun" { expect percent_after(0, 0) == 100 }
 
 test "a scale with no steps refunds nothing" (progress: Progress) {
   expect Scale { steps: [] }.refund_at(500, progress) == 0

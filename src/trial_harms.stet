@@ -116,7 +116,7 @@ proof fn trials_leave_the_next_module(one: Enrollment, other: Enrollment, depart
 
   prove every day: Int {
     rules.is_meeting_day(one, day) == rules.is_meeting_day(other, day)
-      and rules.is_expected_in_class(one, day) == rules.is_expected_in_class(other, day)
+      and rules.is_expected_day(one, day) == rules.is_expected_day(other, day)
   } by {
     prove one.courses.map(course => course.dates.run())
       == other.courses.map(course => course.dates.run())

@@ -5,7 +5,7 @@ import json { Json }
 import time { Date }
 import ./accounts { Leaving, Settlement }
 import ./aid
-import ./calendar { Calendar }
+import ./calendar { Calendar, Meetings }
 import ./leaves
 import ./departures
 import ./modules
@@ -135,7 +135,7 @@ fn settlement_for(
   departure: Departure,
   term: Calendar,
 ) -> Settlement {
-  proved require term == enrollment.calendar_of(enrollment.courses), term.class_days.size > 0
+  proved require term == enrollment.calendar_of(enrollment.courses), term.course_days.size > 0
   proved require rules.is_sound_account(enrollment, account)
   proved require withdrawal.total_refund.units
     <= enrollment.courses.sum(course => course.tuition.units)
@@ -173,7 +173,7 @@ fn standing_of(
   enrollment: Enrollment,
   departure: Departure,
   term: Calendar,
-  meetings: Calendar,
+  meetings: Meetings,
 ) -> Standing {
   proved require term == enrollment.calendar_of(enrollment.courses)
   proved require meetings == enrollment.meetings()

@@ -81,7 +81,7 @@ test "a notice that's given after a leave isn't a return from it" {
   expect gone.withdrawal().effective_date == date("11-29")
 }
 
-test "nor is it for a student who was on leave from the start" {
+test "a notice isn't a return for a student who was on leave from the start" {
   enrollment = Enrollment { ..two_modules(), leaves: [span("09-01", "11-29")] }
   gone = assess(enrollment, departure("12-05", notices: ["11-30"]))
   expect gone.counts() == (0, 60) and gone.amounts() == "1000.00 600.00"
@@ -102,7 +102,7 @@ test "the first notice is refused from the day after the last course's last date
   expect assess(enrollment, late) fails :late_notice(day) and day == date("12-01")
 }
 
-test "it's let in by a leave that began by the last class, if the student never came back" {
+test "a late notice is let in by a leave with no return that began by the last meeting day" {
   enrollment = Enrollment { ..two_modules(), breaks: [span("11-29", "11-30")] }
   student = departure("12-20", "09-10", ["12-20"])
   leaves: List<Span> =
@@ -124,7 +124,7 @@ test "a student whose module begins in a short break is due when the break is ov
   expect missed.counts() == (30, 60) and missed.amounts() == "250.00 150.00"
 }
 
-test "so is one whose leave runs into a short break" {
+test "a student whose leave runs into a short break is due when the break is over" {
   enrollment = Enrollment {
     ..two_modules(),
     leaves: [span("09-06", "09-11")],
@@ -136,7 +136,7 @@ test "so is one whose leave runs into a short break" {
   expect assess(enrollment, departure("09-16", "09-05")).amounts() == "900.00 540.00"
 }
 
-test "with no class left outside their leave, they're due at the end of the one over the last" {
+test "with no expected day left, a module is due when the leave over the last meeting day ends" {
   enrollment = Enrollment {
     ..two_modules(),
     breaks: [span("11-11", "11-12"), span("11-29", "11-30")],
@@ -176,7 +176,7 @@ test "a course that's all in a short break meets during it" {
   expect assess(enrollment, departure("11-03", "11-03")).standing == :finished
 }
 
-test "a term with no class days is refused" {
+test "a term with no course days is refused" {
   empty = each(
     Enrollment { ..two_modules(), courses: [] },
     Enrollment { ..two_modules(), breaks: [span("01-01", "12-31")] },
