@@ -78,6 +78,9 @@ fn Wait.new(enrollment: Enrollment, departure: Departure, meetings: Meetings) ->
   prove every course in enrollment.courses, due: Day {
     rules.is_due_at_module(enrollment, course.dates.first.day_number(), due)
       == (wait.due_at(course) == due)
+  } by {
+    first = course.dates.first.day_number()
+    first_day_back_is_listed(enrollment, meetings, first, first, due)
   }
 
   prove every course in enrollment.courses {

@@ -60,6 +60,8 @@ pub fn check_courses_have_days(enrollment: Enrollment, term: Calendar) {
   }
 
   if term.course_days.is_empty() { fail Problem.no_class_days }
+  prove rules.is_course_day(enrollment, enrollment.courses, term.course_days[0])
+  prove any course in enrollment.courses { rules.has_course_day(enrollment, course) }
 
   for course in enrollment.courses {
     if not term.has_course_day_during(course.dates.run()) {
