@@ -1,5 +1,5 @@
 // The library's entry point. `assess` says whether a student withdrew, and what they get back.
-part guarantees, harms, trial_harms
+part guarantees, harms, standing_harms, refund_harms, aid_harms, trial_harms
 
 import json { Json }
 import time { Date }
