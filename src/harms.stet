@@ -8,6 +8,7 @@ spec fn is_in_leave(enrollment: Enrollment, day: Int) -> Bool {
   any leave in enrollment.leaves { leave.run().first <= day <= leave.run().last }
 }
 
+// The school is open, as the day is in no break at all.
 spec fn is_open(enrollment: Enrollment, day: Int) -> Bool {
   every rest in enrollment.breaks { not rest.run().first <= day <= rest.run().last }
 }
@@ -19,6 +20,12 @@ spec fn is_meeting_day(enrollment: Enrollment, day: Int) -> Bool {
     run.first <= day <= run.last
       and (is_open(enrollment, day)
         or every other in run.first..=run.last { not is_open(enrollment, other) })
+  }
+}
+
+proof fn leave_follows_the_rules(enrollment: Enrollment) {
+  claim every day: Int {
+    is_in_leave(enrollment, day) == rules.is_in_leave(enrollment, day)
   }
 }
 

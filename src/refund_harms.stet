@@ -57,7 +57,7 @@ pub proof fn staying_away_after_a_leave_costs_nothing(
   late: Departure,
   in_leave: Date,
 ) {
-  require any leave in enrollment.leaves { leave.first <= in_leave <= leave.last }
+  require is_in_leave(enrollment, in_leave.day_number())
   require if late.last_attendance is some(attended) { attended < in_leave }
   claim if assess(enrollment, prompt) returns first
       and first.standing is :withdrew(during)
@@ -154,8 +154,7 @@ pub proof fn a_late_notice_never_completes_the_term(
   claim if assess(enrollment, departure) returns found and found.standing is not :finished {
     found.days_completed < found.days_scheduled
       and if found.standing is :withdrew(withdrawal) {
-        withdrawal.effective_date.day_number() < meeting
-          or any leave in enrollment.leaves { leave.run().has(meeting) }
+        withdrawal.effective_date.day_number() < meeting or is_in_leave(enrollment, meeting)
       }
   }
 
@@ -167,7 +166,7 @@ pub proof fn a_late_notice_never_completes_the_term(
     // Only a leave without a return lets such a notice in, and it's dated back to that leave.
     prove meeting > left or rules.stayed_away(enrollment, departure)
     prove every day in meeting..=left { rules.is_in_leave(enrollment, day) }
-    prove meeting > left or any leave in enrollment.leaves { leave.run().has(meeting) }
+    prove meeting > left or is_in_leave(enrollment, meeting)
     prove rules.is_to_come(enrollment, enrollment.courses, left, meeting)
     term = enrollment.calendar_of(enrollment.courses)
     counts_are_of_dates(enrollment, enrollment.courses, term, left)

@@ -6,7 +6,7 @@ part of tuition
 // The day is in a course and in no break at all, and the student had stopped coming before it.
 spec fn missed_a_class(enrollment: Enrollment, departure: Departure, day: Date) -> Bool {
   (any course in enrollment.courses { course.dates.first <= day <= course.dates.last })
-    and (every rest in enrollment.breaks { not rest.first <= day <= rest.last })
+    and is_open(enrollment, day.day_number())
     and if departure.last_attendance is some(attended) { attended < day }
 }
 
@@ -122,9 +122,7 @@ pub proof fn nobody_is_due_back_before_their_leave_ends(
     }
   }
 
-  prove every day: Int {
-    is_in_leave(enrollment, day) == rules.is_in_leave(enrollment, day)
-  }
+  leave_follows_the_rules(enrollment)
 }
 
 // A course that's all in a break would have to meet during it.
@@ -132,18 +130,6 @@ spec fn has_no_course_in_a_break(enrollment: Enrollment) -> Bool {
   every course in enrollment.courses {
     any day in course.dates.run().first..=course.dates.run().last { is_open(enrollment, day) }
   }
-}
-
-proof fn open_days_are_meeting_days(enrollment: Enrollment) {
-  require has_no_course_in_a_break(enrollment)
-  claim every day: Day {
-    rules.is_meeting_day(enrollment, day)
-      == (is_open(enrollment, day)
-        and any course in enrollment.courses { course.dates.run().has(day) })
-  }
-
-  breaks = enrollment.breaks.map(span => span.run())
-  prove every day: Int { is_open(enrollment, day) == not spans.covers(breaks, day) }
 }
 
 // Nobody has to be back while the school is shut, if there's a `meeting` to come back to afterward.
@@ -154,7 +140,7 @@ pub proof fn nobody_is_due_back_in_a_break(
 ) {
   require has_no_course_in_a_break(enrollment), is_open(enrollment, meeting)
   require any course in enrollment.courses { course.dates.run().has(meeting) }
-  require every leave in enrollment.leaves { not leave.run().has(meeting) }
+  require not is_in_leave(enrollment, meeting)
   claim if assess(enrollment, departure) returns found {
     match found.standing {
       :between_modules(NextModule { return_by, .. }) | :on_leave(Leave { return_by }) =>
@@ -163,8 +149,15 @@ pub proof fn nobody_is_due_back_in_a_break(
     }
   }
 
-  open_days_are_meeting_days(enrollment)
-  prove rules.is_expected_day(enrollment, meeting)
+  if rules.has_courses_with_days(enrollment) {
+    meeting_days_follow_the_rules(enrollment)
+    prove rules.is_expected_day(enrollment, meeting)
+
+    // No course has to meet in a break. Saying so keeps the search short.
+    prove every day: Day {
+      if rules.is_meeting_day(enrollment, day) { is_open(enrollment, day) }
+    }
+  }
 }
 
 // A student who has missed nothing but breaks hasn't withdrawn.
@@ -180,7 +173,7 @@ pub proof fn attending_every_class_finishes(
 
   claim if assess(enrollment, departure) returns found { found.standing is :finished }
 
-  open_days_are_meeting_days(enrollment)
+  if rules.has_courses_with_days(enrollment) { meeting_days_follow_the_rules(enrollment) }
 }
 
 // A leave or a confirmed module holds off a withdrawal, but only as far as it should.
@@ -188,9 +181,7 @@ pub proof fn attending_every_class_finishes(
 // Any class after the day `after` and before the day `before` is in a leave.
 spec fn misses_nothing(enrollment: Enrollment, after: Int, before: Int) -> Bool {
   every day in after + 1..before {
-    if is_meeting_day(enrollment, day) {
-      any leave in enrollment.leaves { leave.run().first <= day <= leave.run().last }
-    }
+    if is_meeting_day(enrollment, day) { is_in_leave(enrollment, day) }
   }
 }
 
@@ -284,9 +275,7 @@ pub proof fn a_confirmed_student_is_waited_for(
     prove rules.is_confirmed_within_gap(enrollment, departure, later)
     first = later.dates.run().first
     today = departure.as_of.day_number()
-    prove every day: Int {
-      is_in_leave(enrollment, day) == rules.is_in_leave(enrollment, day)
-    }
+    leave_follows_the_rules(enrollment)
 
     modules.not_overdue_until_a_class_is_missed(enrollment, first, today, meeting)
     prove rules.is_between_modules(enrollment, departure)

@@ -1,4 +1,4 @@
-// What a trial must always do, and what it must leave alone. As in src/harms.stet, the public
+// What a trial must always do, and what it must leave alone. As src/harms.stet explains, the public
 // claims are worded without src/rules.stet.
 part of tuition
 
@@ -32,8 +32,7 @@ pub proof fn leaving_during_a_trial_costs_nothing(
 }
 
 spec fn has_gone_by(enrollment: Enrollment, course: Course, left: Int, day: Int) -> Bool {
-  course.dates.run().first <= day <= left
-    and every leave in enrollment.leaves { not leave.run().first <= day <= leave.run().last }
+  course.dates.run().first <= day <= left and not is_in_leave(enrollment, day)
 }
 
 spec fn differ_only_in_trials(one: Enrollment, other: Enrollment) -> Bool {
