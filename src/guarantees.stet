@@ -1,4 +1,4 @@
-// The proofs that `assess` keeps to src/rules.stet, and that leaving later never pays.
+// The proofs that `assess` keeps to src/rules.stet.
 part of tuition
 
 proof fn counts_are_of_dates(
@@ -199,32 +199,4 @@ spec fn is_first_to_earn_all(first: Date?, enrollment: Enrollment, departure: De
         first is some(date) and date.day_number() <= day
       }
     }
-}
-
-// Nothing calls this. It's here for its claim, which covers any two withdrawals from one
-// enrollment.
-pub fn leaving_later_never_refunds_more(
-  enrollment: Enrollment,
-  earlier: Departure,
-  later: Departure,
-) -> Bool {
-  claim if succeeds { result }
-
-  :withdrew(first) = assess(enrollment, earlier).standing else return true
-  :withdrew(second) = assess(enrollment, later).standing else return true
-  if second.effective_date < first.effective_date { return true }
-
-  spec term = enrollment.calendar_of(enrollment.courses)
-  prove every at, course in enrollment.courses {
-    second.courses[at].refund <= first.courses[at].refund
-  } by {
-    schedule = schedule_of(course, enrollment, term)
-    first_day = first.effective_date.day_number()
-    second_day = second.effective_date.day_number()
-    schedule_follows_the_rules(schedule, course, enrollment, first_day)
-    schedule_follows_the_rules(schedule, course, enrollment, second_day)
-    refunds.refund_never_rises(schedule, first_day, second_day)
-  }
-
-  every at in 0..enrollment.courses.size { second.courses[at].refund <= first.courses[at].refund }
 }

@@ -2,6 +2,36 @@
 // the words of src/harms.stet.
 part of tuition
 
+// The brief's main promise. Of any two withdrawals from one enrollment, the one that's effective
+// later gets no more back for any course.
+pub proof fn leaving_later_never_refunds_more(
+  enrollment: Enrollment,
+  earlier: Departure,
+  later: Departure,
+) {
+  claim if assess(enrollment, earlier) returns first
+      and first.standing is :withdrew(sooner)
+      and assess(enrollment, later) returns second
+      and second.standing is :withdrew(then)
+      and sooner.effective_date <= then.effective_date {
+    every at in 0..enrollment.courses.size { then.courses[at].refund <= sooner.courses[at].refund }
+  }
+
+  first_day = departures.effective_day(enrollment, earlier)
+  second_day = departures.effective_day(enrollment, later)
+  if rules.has_sound_names(enrollment, later) and first_day <= second_day {
+    prove every course in enrollment.courses {
+      rules.cents_refunded(enrollment, course, second_day)
+        <= rules.cents_refunded(enrollment, course, first_day)
+    } by {
+      schedule = schedule_of(course, enrollment, enrollment.calendar_of(enrollment.courses))
+      schedule_follows_the_rules(schedule, course, enrollment, first_day)
+      schedule_follows_the_rules(schedule, course, enrollment, second_day)
+      refunds.refund_never_rises(schedule, first_day, second_day)
+    }
+  }
+}
+
 // A student who's gone before any course begins gets all of their tuition back, from any scale that
 // starts at 100 percent.
 pub proof fn leaving_before_classes_costs_nothing(enrollment: Enrollment, departure: Departure) {
