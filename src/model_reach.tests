@@ -1,188 +1,290 @@
-// Counts what the draws reach, since a comparison can only catch a slip in a case that's drawn.
+// A comparison with the model only catches a slip in a case that's drawn. So these tests name the
+// things that a slip would need in order to show, and count how often the draws reach each.
 import random
 import ./model { Case, date_of, horizon }
 import ./model_draws { random_case, random_case_with_trials }
 import ./model_matches { expect_to_match }
+import ./records { Problem }
+import ./tuition { NextModule }
 
-test "the cases reach every standing, and each matches the model's" {
-  var rng = random.new(1), seen = Map<Text, Int>()
-  for _ in 0..1000 {
-    case = random_case(edit rng)
+// Compares so many cases with the library, and counts those that reach each thing.
+fn count_reached<T: Key + Copy + Owned>(
+  seed: u64,
+  cases: Int,
+  draw: fn(edit random.Rng) -> Case,
+  reached: fn(Case) -> List<T>,
+) -> Map<T, Int> {
+  var rng = random.new(seed), seen = Map<T, Int>()
+  for _ in 0..cases {
+    case = draw(edit rng)
     expect_to_match(case)
-    seen.increment(match case.expected()?.standing {
-      some(:withdrew(_)) => "withdrew"
-      some(:between_modules(_)) => "between modules"
-      some(:on_leave(_)) => "on leave"
-      some(:finished) => "finished"
-      none => "refused"
-    })
+    for thing in Set.of(reached(case)) { seen.increment(thing) }
   }
 
-  expect seen.size == 5 and seen.count((_, count) => count >= 40) >= 4
+  seen
 }
 
-// Names the rare things in a case that a slip would need in order to show.
-fn Case.rarities(self) -> List<Text> {
-  if not @mistakes().is_empty() {
-    return @mistakes().map(mistake => match mistake {
-      :no_class_days => "no course days"
-      :course_in_long_break(_) => "all in a long break"
-      :late_notice(_) => "a notice after the term"
-      else => "attended before the term"
-    })
-  }
+// A failure lists the things that were reached too seldom.
+fn expect_each<T: Key + Copy>(things: [T], seen: Map<T, Int>, at_least: Int) {
+  expect things.filter(thing => (seen.get(thing) else 0) < at_least) == []
+}
 
-  var found = List<Text>()
-  if @notices.min() is some(notice) and @effective_day(notice) < notice {
-    found.push("a notice after a leave with no return")
-  }
+type Outcome = withdrew | between_modules | on_leave | finished | refused
 
-  if @notice_after_the_term() is not none {
-    found.push(
-      if @has_finished() { "finished, then a notice" } else { "stayed away past the term" }
-    )
-  }
-
-  for course in @courses {
-    if @is_course_day([course], course.days.first) and @break_length(course.days.first) > 0 {
-      found.push(
-        if @is_all_in_breaks(course) { "all in a short break" } else { "begins in a short break" }
-      )
-    }
-  }
-
-  if @attended is some(attended) and @notices.is_empty() and @meets_from(attended + 1) {
-    for at, (leave, missed) in @leaves_ahead(attended) {
-      if not @meets_from(leave.first) {
-        found.push("a leave after the last meeting day")
-        continue
-      }
-
-      if missed == 6 { found.push("six days missed before a leave") }
-      if missed == 7 { found.push("seven days missed before a leave") }
-      if missed <= 6 and at > 0 { found.push("two leaves hold off a withdrawal") }
-      if missed <= 6 and leave.first > @today { found.push("a leave that hasn't begun") }
-    }
-  }
-
+fn Case.outcome(self) -> Outcome {
   match @expected()?.standing {
-    some(:withdrew(_)) => for course in @courses {
-      steps = @policies[course.policy].steps
-      if @courses.any(other => @policies[other.policy].steps != steps) { found.push("two scales") }
-      if steps.any(((_, refund)) => course.cents * refund % 10_000 == 5_000) {
-        found.push("half a cent")
-      }
+    some(:withdrew(_)) => :withdrew
+    some(:between_modules(_)) => :between_modules
+    some(:on_leave(_)) => :on_leave
+    some(:finished) => :finished
+    none => :refused
+  }
+}
 
-      for day in 0..horizon {
-        (completed, scheduled) = @scale_counts(course, day)
-        for (through, _) in steps {
-          past = completed * 10_000 - through * scheduled
-          if past == 0 and completed > 0 { found.push("exactly at a step's end") }
-          if 0 < past < scheduled { found.push("less than a hundredth past a step") }
-        }
-      }
-    }
-    some(:between_modules(next)) => {
-      for (name, confirmed) in @confirmations {
-        if name == next.course and @notices.any(day => day > confirmed) {
-          found.push("confirmed again after a notice")
-        }
-      }
+test "the cases reach every standing, and each matches the model's" {
+  seen = count_reached(seed: 1, cases: 1000, random_case, case => [case.outcome()])
+  expect_each(Outcome.all, seen, at_least: 40)
+}
 
-      first = @courses.first_where(course => course.name == next.course)?.days.first
-        else panic("it's one of the courses")
-      if @attended is some(day) and first <= day {
-        found.push("attended before its first meeting day")
-      }
+type Rarity =
+  | no_course_days
+  | course_all_in_a_long_break
+  | attendance_before_the_term
+  | notice_after_the_term
+  | notice_after_the_term_once_finished
+  | notice_after_the_term_once_stayed_away
+  | notice_after_a_leave_with_no_return
+  | course_all_in_a_short_break
+  | course_begins_in_a_short_break
+  | leave_after_the_last_meeting_day
+  | six_days_missed_before_a_leave
+  | seven_days_missed_before_a_leave
+  | two_leaves_hold_off_a_withdrawal
+  | leave_that_has_not_begun
+  | on_leave_after_a_notice
+  | two_scales
+  | half_a_cent
+  | exactly_at_the_end_of_a_step
+  | less_than_a_hundredth_past_a_step
+  | confirmed_again_after_a_notice
+  | attended_before_the_module_met
+  | leave_takes_up_the_module
 
-      if @first_day_back(first) is none { found.push("on leave for all of a module") }
-    }
-    some(:on_leave(_)) => if not @notices.is_empty() { found.push("on leave after a notice") }
-    else => {}
+fn rarity_of(mistake: Problem) -> Rarity {
+  match mistake {
+    :no_class_days => :no_course_days
+    :course_in_long_break(_) => :course_all_in_a_long_break
+    :early_attendance(_) => :attendance_before_the_term
+    :late_notice(_) => :notice_after_the_term
+    else => panic("random_case never draws this mistake: {mistake}")
+  }
+}
+
+fn Case.rarities(self) -> List<Rarity> {
+  expected = @expected() else return @mistakes().map(mistake => rarity_of(mistake))
+
+  var found = @notice_rarities() + @break_rarities() + @leave_rarities()
+  match expected.standing {
+    :withdrew(_) => found += @scale_rarities()
+    :between_modules(next) => found += @module_rarities(next)
+    :on_leave(_) => if not @notices.is_empty() { found.push(:on_leave_after_a_notice) }
+    :finished => {}
   }
 
   found
 }
 
-test "the cases reach the edges of steps and cents, and the rarer orders of events" {
-  var rng = random.new(1), seen = Map<Text, Int>()
-  for _ in 0..5000 {
-    case = random_case(edit rng)
-    expect_to_match(case)
-    for rarity in Set.of(case.rarities()) { seen.increment(rarity) }
+fn Case.notice_rarities(self) -> List<Rarity> {
+  var found = List<Rarity>()
+  if @notices.min() is some(notice) and @effective_day(notice) < notice {
+    found.push(:notice_after_a_leave_with_no_return)
   }
 
-  expect seen.size == 22 and seen.all((_, count) => count >= 10)
+  if @notice_after_the_term() is not none {
+    found.push(
+      if @has_finished() {
+        :notice_after_the_term_once_finished
+      } else {
+        :notice_after_the_term_once_stayed_away
+      }
+    )
+  }
+
+  found
 }
 
-// The same, for the rare things in a settlement.
-fn Case.settlement_rarities(self) -> List<Text> {
+fn Case.break_rarities(self) -> List<Rarity> {
+  var found = List<Rarity>()
+  for course in @courses {
+    if @is_course_day([course], course.days.first) and @break_length(course.days.first) > 0 {
+      found.push(
+        if @is_all_in_breaks(course) {
+          :course_all_in_a_short_break
+        } else {
+          :course_begins_in_a_short_break
+        }
+      )
+    }
+  }
+
+  found
+}
+
+fn Case.leave_rarities(self) -> List<Rarity> {
+  attended = @attended else return []
+  if not @notices.is_empty() or not @meets_from(attended + 1) { return [] }
+
+  var found = List<Rarity>()
+  for at, (leave, missed) in @leaves_ahead(attended) {
+    if not @meets_from(leave.first) {
+      found.push(:leave_after_the_last_meeting_day)
+      continue
+    }
+
+    if missed == 6 { found.push(:six_days_missed_before_a_leave) }
+    if missed == 7 { found.push(:seven_days_missed_before_a_leave) }
+    if missed <= 6 and at > 0 { found.push(:two_leaves_hold_off_a_withdrawal) }
+    if missed <= 6 and leave.first > @today { found.push(:leave_that_has_not_begun) }
+  }
+
+  found
+}
+
+fn Case.scale_rarities(self) -> List<Rarity> {
+  var found = List<Rarity>()
+  for course in @courses {
+    steps = @policies[course.policy].steps
+    if @courses.any(other => @policies[other.policy].steps != steps) { found.push(:two_scales) }
+    if steps.any(((_, refund)) => course.cents * refund % 10_000 == 5_000) {
+      found.push(:half_a_cent)
+    }
+
+    for day in 0..horizon {
+      (completed, scheduled) = @scale_counts(course, day)
+      for (through, _) in steps {
+        past = completed * 10_000 - through * scheduled
+        if past == 0 and completed > 0 { found.push(:exactly_at_the_end_of_a_step) }
+        if 0 < past < scheduled { found.push(:less_than_a_hundredth_past_a_step) }
+      }
+    }
+  }
+
+  found
+}
+
+fn Case.module_rarities(self, next: NextModule) -> List<Rarity> {
+  var found = List<Rarity>()
+  for (name, confirmed) in @confirmations {
+    if name == next.course and @notices.any(day => day > confirmed) {
+      found.push(:confirmed_again_after_a_notice)
+    }
+  }
+
+  first = @courses.first_where(course => course.name == next.course)?.days.first
+    else panic("it's one of the courses")
+  if @attended is some(day) and first <= day { found.push(:attended_before_the_module_met) }
+  if @first_day_back(first) is none { found.push(:leave_takes_up_the_module) }
+  found
+}
+
+test "the cases reach the edges of steps and cents, and the rarer orders of events" {
+  seen = count_reached(seed: 1, cases: 5000, random_case, case => case.rarities())
+  expect_each(Rarity.all, seen, at_least: 10)
+}
+
+type SettlementRarity =
+  | fees_kept_though_never_attended
+  | attended_but_completed_no_day
+  | aid_is_never_all_earned
+  | exactly_60_percent
+  | part_of_a_loan_is_late
+  | part_of_a_grant_is_late
+  | both_repay_a_loan
+  | both_repay_a_grant
+  | loan_repayment_of_50_00
+  | loan_repayment_of_50_01
+  | grant_repayment_of_50_01
+
+fn Case.settlement_rarities(self) -> List<SettlementRarity> {
   account = @account else return []
   settled = @expected()?.settlement else return []
 
-  var found = List<Text>()
-  if @attended is none and settled.fees_kept > 0 { found.push("never attended, with fees kept") }
-  if @attended is not none and settled.fees_kept < account.fees { found.push("attended no day") }
-  if @attended is not none and settled.all_earned_on is none { found.push("never all earned") }
-  if settled.percent_earned == 60 { found.push("exactly 60 percent") }
+  var found = List<SettlementRarity>()
+  if @attended is none {
+    if settled.fees_kept > 0 { found.push(:fees_kept_though_never_attended) }
+  } else {
+    if settled.fees_kept < account.fees { found.push(:attended_but_completed_no_day) }
+    if settled.all_earned_on is none { found.push(:aid_is_never_all_earned) }
+  }
+
+  if settled.percent_earned == 60 { found.push(:exactly_60_percent) }
   for at, award in settled.awards {
-    kind = account.aid[at].kind.name
-    if 0 < award.late < account.aid[at].pending { found.push("part of a {kind} is late") }
-    if award.school_returns > 0 and award.student_repays > 0 { found.push("both repay a {kind}") }
-    if award.student_repays == 50.01 { found.push("50.01 of a {kind} is repaid") }
-    if award.student_repays == 50 { found.push("50.00 of a {kind} is repaid") }
+    is_partly_late = 0 < award.late < account.aid[at].pending
+    both_repay = award.school_returns > 0 and award.student_repays > 0
+    match account.aid[at].kind {
+      :loan => {
+        if is_partly_late { found.push(:part_of_a_loan_is_late) }
+        if both_repay { found.push(:both_repay_a_loan) }
+        if award.student_repays == 50 { found.push(:loan_repayment_of_50_00) }
+        if award.student_repays == 50.01 { found.push(:loan_repayment_of_50_01) }
+      }
+      :grant => {
+        if is_partly_late { found.push(:part_of_a_grant_is_late) }
+        if both_repay { found.push(:both_repay_a_grant) }
+        expect award.student_repays != 50  // That much is forgiven.
+        if award.student_repays == 50.01 { found.push(:grant_repayment_of_50_01) }
+      }
+    }
   }
 
   found
 }
 
 test "the cases reach the edges of a settlement" {
-  var rng = random.new(2), seen = Map<Text, Int>()
-  for _ in 0..5000 {
-    case = random_case(edit rng)
-    expect_to_match(case)
-    for rarity in Set.of(case.settlement_rarities()) { seen.increment(rarity) }
-  }
-
-  expect seen.size == 11 and seen.all((_, count) => count >= 5)
+  seen = count_reached(seed: 2, cases: 5000, random_case, case => case.settlement_rarities())
+  expect_each(SettlementRarity.all, seen, at_least: 5)
 }
 
-// The same again, for the rare things in a trial.
-fn Case.trial_rarities(self) -> List<Text> {
-  if @mistakes().first() is some(:trial_too_long(_)) { return ["too long"] }
+type TrialRarity =
+  | too_long
+  | the_longest
+  | never_ends
+  | left_before_it_begins
+  | left_on_its_last_day
+  | left_on_the_day_after
+  | the_term_is_further_on
+  | held_open_by_a_leave
+  | held_open_by_a_long_break
+
+fn Case.trial_rarities(self) -> List<TrialRarity> {
+  if @mistakes().first() is some(:trial_too_long(_)) { return [:too_long] }
   some(:withdrew(withdrawal)) = @expected()?.standing else return []
   left = withdrawal.effective_date.day_number() - date_of(0).day_number()
 
-  var rare = List<Text>()
+  var found = List<TrialRarity>()
   for course in @courses {
     if course.trial == 0 or @cents_by_scale(course, left) == course.cents { continue }
 
-    if left < course.days.first { rare.push("before it begins") }
-    if @is_in_trial(course, horizon) { rare.push("never ends") }
+    if left < course.days.first { found.push(:left_before_it_begins) }
+    if @is_in_trial(course, horizon) { found.push(:never_ends) }
     if not @is_in_trial(course, left) {
-      if @is_in_trial(course, left - 1) { rare.push("the first day after") }
+      if @is_in_trial(course, left - 1) { found.push(:left_on_the_day_after) }
       continue
     }
 
-    if not @is_in_trial(course, left + 1) { rare.push("its last day") }
-    if @scale_counts(course, left).0 > course.trial { rare.push("the term is further on") }
-    if course.trial == @counts([course], -1).1 - 1 { rare.push("the longest") }
+    if not @is_in_trial(course, left + 1) { found.push(:left_on_its_last_day) }
+    if @scale_counts(course, left).0 > course.trial { found.push(:the_term_is_further_on) }
+    if course.trial == @counts([course], -1).1 - 1 { found.push(:the_longest) }
     if @counts([course], left).0 == course.trial and left < course.days.last {
-      if @is_in_leave(left) { rare.push("held open by a leave") }
-      if not @is_course_day([course], left) { rare.push("held open by a long break") }
+      if @is_in_leave(left) { found.push(:held_open_by_a_leave) }
+      if not @is_course_day([course], left) { found.push(:held_open_by_a_long_break) }
     }
   }
 
-  rare
+  found
 }
 
 test "the cases reach the edges of a trial" {
-  var rng = random.new(3), seen = Map<Text, Int>()
-  for _ in 0..5000 {
-    case = random_case_with_trials(edit rng)
-    expect_to_match(case)
-    for rarity in Set.of(case.trial_rarities()) { seen.increment(rarity) }
-  }
-
-  expect seen.size == 9 and seen.all((_, count) => count >= 5)
+  seen = count_reached(seed: 3, cases: 5000, random_case_with_trials, case => case.trial_rarities())
+  expect_each(TrialRarity.all, seen, at_least: 5)
 }
