@@ -22,12 +22,11 @@ pub fn writing_only() -> Input {
 }
 
 // Module A runs from August 31 to October 16, and module B on these dates. There's no departure.
-pub fn two_modules(b_first: Str, b_last: Str) -> Input {
+pub fn modules_a_and_b(b_first: Str, b_last: Str) -> Input {
   scale = `{"measured_over": "course", "steps": [{"through_percent": 10, "refund_percent": 100}]}`
-  Input { tree: tree_of(`{"enrollment": {"scales": {}}}`) }.with_member(
-    "enrollment.scales.s",
-    scale,
-  ).with_courses([course("A", "08-31", "10-16", 750, "s"), course("B", b_first, b_last, 750, "s")])
+  empty = Input { tree: tree_of(`{"enrollment": {"scales": {}}}`) }
+  courses = [course("A", "08-31", "10-16", 750, "s"), course("B", b_first, b_last, 750, "s")]
+  empty.with_member("enrollment.scales.s", scale).with_courses(courses)
 }
 
 // Sets a member of an object that's already there. The path is like "enrollment.courses.0.name".

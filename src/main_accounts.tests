@@ -1,6 +1,6 @@
 // Settling an account, through the command.
 import server/scenarios { CommandResult, run_command }
-import ./inputs { Input, example, not_withdrawn, settled_example, writing_only }
+import ./inputs { Input, course, example, not_withdrawn, settled_example, writing_only }
 import ./main { expect_json, expect_report, run_on, with_tool }
 
 test "a student who's shown a refund can owe the school" with scenarios {
@@ -219,4 +219,39 @@ test "an account changes nothing for a student who hasn't withdrawn" with scenar
         == CommandResult { stdout: run_on(input, args).stdout }
     }
   })
+}
+
+test "one grant's repayment of 50.00 is forgiven, while another's of 50.01 isn't" with scenarios {
+  expected = """
+    Withdrew, effective 2026-09-09
+    Days completed: 10 of 100 scheduled
+    Refund due: 90.00
+
+    Course     Days  Earned  Refund  Refund drops to
+    Writing  10/100   10.00   90.00  90.00 on 2026-08-31
+                                     50.00 on 2026-09-10
+                                     25.00 on 2026-09-25
+                                     0.00 on 2026-10-20
+
+    Aid earned: 10.0%, 47.50 of 475.02
+    All aid is earned from 2026-10-30
+
+    Award        Disbursed  Due late  School returns  Student repays
+    Pell            140.00      0.00           90.00            0.00
+    State grant     335.02      0.00            0.00           50.01
+
+    Fees kept: 0.00
+    Nothing is owed
+    """
+  account = [
+    `{"paid_out": 375.02, "aid": [{"name": "Pell", "kind": "grant", "disbursed": 140},`,
+    `{"name": "State grant", "kind": "grant", "disbursed": 335.02}]}`,
+  ].join("")
+  input = example()
+    .with_courses([course("Writing", "08-31", "12-08", 100, "semester")])
+    .with_breaks([])
+    .with_leaves([])
+    .with_departure("09-10", "09-09")
+    .with_account(account)
+  with_tool(() => expect_report(input, expected))
 }

@@ -1,7 +1,7 @@
 // Leave, through the command.
 import server/scenarios
-import ./inputs { example }
-import ./main { expect_report, with_tool }
+import ./inputs { example, settled_example }
+import ./main { expect_json, expect_report, with_tool }
 
 test "a student who misses at most six days before a leave is already on it" with scenarios {
   due = "Not withdrawn: on leave, and due back by 2026-09-21"
@@ -93,4 +93,14 @@ test "a student who gave notice and then came to class can still go on leave" wi
     Days completed: 12 of 94 scheduled
     """
   with_tool(() => expect_report(example().with_departure("09-16", "09-11", ["09-01"]), expected))
+}
+
+test "a student is still on leave, and isn't settled, on the day that they're due back"
+    with scenarios {
+  expected = [
+    `{"standing":{"status":"on_leave","return_by":"2026-09-21"},`,
+    `"days_completed":12,"days_scheduled":94}`,
+  ]
+  input = settled_example().with_departure("09-21", "09-11")
+  with_tool(() => expect_json(input, expected))
 }

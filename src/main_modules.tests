@@ -1,11 +1,11 @@
 // Modules, breaks and the allowed gap, through the command.
 import server/scenarios
-import ./inputs { Input, example, two_modules }
-import ./main { expect_report, run_on, with_tool }
+import ./inputs { Input, course, example, modules_a_and_b }
+import ./main { expect_json, expect_report, run_on, with_tool }
 
 // The student attended module A to its end, and confirmed module B that day.
 fn waiting_for_b(b_first: Str) -> Input {
-  two_modules(b_first, "12-31").with_departure("10-17", "10-16", confirmed: [("B", "10-16")])
+  modules_a_and_b(b_first, "12-31").with_departure("10-17", "10-16", confirmed: [("B", "10-16")])
 }
 
 test "a break is long from 5 days, unless the records give another length" with scenarios {
@@ -39,7 +39,7 @@ test "a late exam doesn't stretch the allowed gap" with scenarios {
     B        0/16    0.00  750.00  0.00 on 2026-12-04
     """
   input =
-    two_modules("12-03", "12-18").with_departure("10-25", "10-19", confirmed: [("B", "10-21")])
+    modules_a_and_b("12-03", "12-18").with_departure("10-25", "10-19", confirmed: [("B", "10-21")])
   with_tool(() => expect_report(input, expected))
 }
 
@@ -53,7 +53,7 @@ test "attending in the break that a module opens in doesn't stretch the gap" wit
     A       47/47  750.00    0.00  0.00 on 2026-09-04
     B        0/12    0.00  750.00  0.00 on 2026-12-08
     """
-  input = two_modules("12-03", "12-18")
+  input = modules_a_and_b("12-03", "12-18")
     .with_breaks([("11-30", "12-06")])
     .with_departure("12-04", "12-03", confirmed: [("B", "10-21")])
   with_tool(() => expect_report(input, expected))
@@ -61,7 +61,7 @@ test "attending in the break that a module opens in doesn't stretch the gap" wit
 
 // Module B's first date is October 19, but its first meeting day is October 26.
 fn b_opens_in_a_break(as_of: Str, attended: Str) -> Input {
-  two_modules("10-19", "12-11")
+  modules_a_and_b("10-19", "12-11")
     .with_breaks([("10-17", "10-25")])
     .with_departure(as_of, attended, confirmed: [("B", "10-20")])
 }
@@ -96,5 +96,83 @@ test "a student whose leave takes up a confirmed module is due when it ends" wit
   input = example()
     .with_leaves([("10-17", "12-11")])
     .with_departure("10-20", "10-16", confirmed: [("Statistics II", "10-16")])
+  with_tool(() => expect_report(input, expected))
+}
+
+test "of two confirmed modules that begin together, the first listed is named" with scenarios {
+  expected = [
+    `{"standing":{"status":"between_modules","course":"Zoology","return_by":"2026-10-26"},`,
+    `"days_completed":47,"days_scheduled":94}`,
+  ]
+  input = example()
+    .with_courses([
+      course("A", "08-31", "10-16", 750, "module"),
+      course("Zoology", "10-26", "12-11", 750, "module"),
+      course("Botany", "10-26", "11-20", 400, "module"),
+    ])
+    .with_breaks([])
+    .with_leaves([])
+    .with_member("enrollment.allowed_gap_days", "10")
+    .with_departure("10-20", "10-16", confirmed: [("Botany", "10-15"), ("Zoology", "10-16")])
+  with_tool(() => expect_json(input, expected))
+}
+
+test "a notice takes back a confirmation, and a break that's set as long puts off drops"
+    with scenarios {
+  expected = """
+    Withdrew, effective 2026-09-25
+    Days completed: 16 of 84 scheduled
+    Refund due: 1950.70
+
+    Course          Days  Earned  Refund  Refund drops to
+    Writing        16/84  900.00  900.00  1620.00 on 2026-08-31
+                                          900.00 on 2026-09-12
+                                          450.00 on 2026-10-01
+                                          0.00 on 2026-10-22
+    Statistics I   16/37  450.30  300.20  300.20 on 2026-09-04
+                                          0.00 on 2026-09-28
+    Statistics II   0/38    0.00  750.50  300.20 on 2026-10-29
+                                          0.00 on 2026-11-14
+    """
+  input = example()
+    .with_member("enrollment.long_break_days", "3")
+    .with_departure("09-30", "09-23", ["09-25"], [("Statistics II", "09-24")])
+  with_tool(() => expect_report(input, expected))
+}
+
+test "a workshop in a short break begins a module that opens in that break" with scenarios {
+  expected = """
+    Withdrew, effective 2026-10-20
+    Days completed: 49 of 101 scheduled
+    Refund due: 750.00
+
+    Course     Days  Earned  Refund  Refund drops to
+    A         47/47  750.00    0.00  300.00 on 2026-09-04
+                                     0.00 on 2026-09-23
+    B          2/54    0.00  750.00  300.00 on 2026-10-24
+                                     0.00 on 2026-11-15
+    Workshop    2/2  100.00    0.00  40.00 on 2026-10-19
+                                     0.00 on 2026-10-20
+    """
+  input = example()
+    .with_courses([
+      course("A", "08-31", "10-16", 750, "module"),
+      course("B", "10-19", "12-11", 750, "module"),
+      course("Workshop", "10-19", "10-20", 100, "module"),
+    ])
+    .with_breaks([("10-19", "10-21")])
+    .with_leaves([])
+    .with_departure("10-21", "10-20", confirmed: [("B", "10-20")])
+  with_tool(() => expect_report(input, expected))
+}
+
+test "a student in a leave past the term can confirm a module after a late notice" with scenarios {
+  expected = """
+    Not withdrawn: between modules, and due back for Statistics II by 2026-12-20
+    Days completed: 47 of 94 scheduled
+    """
+  input = example()
+    .with_leaves([("10-17", "12-20")])
+    .with_departure("12-16", "10-16", ["12-14"], [("Statistics II", "12-15")])
   with_tool(() => expect_report(input, expected))
 }

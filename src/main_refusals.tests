@@ -149,3 +149,8 @@ test "a notice after the term is accepted from a student who stayed away after a
     example().with_leaves([("12-04", "12-20")]).with_departure("2027-01-06", "12-03", ["12-15"])
   with_tool(() => expect_report(input, expected))
 }
+
+test "a scale that rises by a hundredth of a percent is refused" with scenarios {
+  input = example().with_member("enrollment.scales.semester.steps.3.refund_percent", "50.01")
+  with_tool(() => expect_unreadable(input.text(), "refund no more"))
+}

@@ -146,3 +146,25 @@ test "a trial never ends if the rest of its course is in a leave" with scenarios
     .with_departure("10-25", "10-22", ["10-22"])
   with_tool(() => expect_report(input, expected))
 }
+
+test "a course is free before its trial, even if its scale is measured over the term"
+    with scenarios {
+  expected = """
+    Withdrew, effective 2026-09-25
+    Days completed: 19 of 87 scheduled
+    Refund due: 1950.70
+
+    Course          Days  Earned  Refund  Refund drops to
+    Writing        19/87  900.00  900.00  1620.00 on 2026-08-31
+                                          900.00 on 2026-09-09
+                                          450.00 on 2026-09-28
+                                          0.00 on 2026-10-20
+    Statistics I   19/40  450.30  300.20  300.20 on 2026-09-04
+                                          0.00 on 2026-09-27
+    Statistics II  19/87    0.00  750.50  0.00 on 2026-11-02
+    """
+  input = example()
+    .with_member("enrollment.courses.2.scale", `"semester"`)
+    .with_trial("Statistics II", "7")
+  with_tool(() => expect_report(input, expected))
+}
