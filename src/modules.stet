@@ -2,8 +2,8 @@
 part module_lemmas
 
 import ./calendar { Meetings }
-import ./leaves { end_of_leave_over_last_meeting, first_day_back_is_listed, whole_leaves }
 import ./departures { stopped_day }
+import ./leaves { end_of_leave_over_last_meeting, first_day_back_is_listed, whole_leaves }
 import ./records { Course, Departure, Enrollment, Gap }
 import ./rules
 import ./spans { Day, Run }

@@ -40,8 +40,8 @@ pub fn Enrollment.calendar_of(self, courses: [Course]) -> Calendar {
   )
 }
 
-// The days of the term on which a student can be in class. A short break counts toward the refund,
-// but only a course that's wholly inside it meets then.
+// The term's meeting days. A short break counts toward the refund, but only a course that's wholly
+// inside it meets then.
 pub fn Enrollment.meetings(self) -> Meetings {
   claim every day: Day {
     result.meeting_days.has(day) == rules.is_meeting_day(self, day)

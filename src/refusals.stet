@@ -1,8 +1,8 @@
 // Every refusal of the records. Each check fails with a `Problem` for the mistakes in its name.
 import time { Date }
 import ./calendar { Calendar, Meetings }
-import ./leaves { leave_without_return }
 import ./departures { has_finished }
+import ./leaves { leave_without_return }
 import ./records { Account, Course, Departure, Enrollment, Problem }
 import ./rules
 import ./scales { Amount }
@@ -49,7 +49,7 @@ fn dates_in(departure: Departure) -> List<Date> {
   dates
 }
 
-// A course with no day that counts could never be earned, even if it was taken.
+// A course with no day outside the long breaks could never be earned, even if it was taken.
 pub fn check_courses_have_days(enrollment: Enrollment, term: Calendar) {
   proved require term == enrollment.calendar_of(enrollment.courses)
   claim succeeds == rules.has_courses_with_days(enrollment)

@@ -176,6 +176,7 @@ pub spec fn is_in_long_break(enrollment: Enrollment, day: Int) -> Bool {
   spans.in_long_run(enrollment.breaks.map(span => span.run()), enrollment.long_break_days, day)
 }
 
+// This asks about a date. `is_on_leave`, below, asks about a student's standing.
 pub spec fn is_in_leave(enrollment: Enrollment, day: Int) -> Bool {
   spans.covers(enrollment.leaves.map(span => span.run()), day)
 }

@@ -6,8 +6,8 @@ import time { Date }
 import ./accounts { Leaving, Settlement }
 import ./aid
 import ./calendar { Calendar, Meetings }
-import ./leaves
 import ./departures
+import ./leaves
 import ./modules
 import ./records { Account, Course, Departure, Enrollment, Problem }
 import ./refunds { Drop, Schedule, Trial }
