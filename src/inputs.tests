@@ -5,6 +5,7 @@ import json { Tree }
 
 const withdrawal_file: Str = embed "../examples/withdrawal.json"
 const settled_file: Str = embed "../examples/settled.json"
+const trial_file: Str = embed "../examples/trial.json"
 
 pub type Input { tree: Tree }
 
@@ -15,6 +16,8 @@ pub fn Input.text(self) -> Text { @tree.json() }
 pub fn example() -> Input { Input { tree: tree_of(withdrawal_file) } }
 
 pub fn settled_example() -> Input { Input { tree: tree_of(settled_file) } }
+
+pub fn trial_example() -> Input { Input { tree: tree_of(trial_file) } }
 
 // The example, with only its full-term course.
 pub fn writing_only() -> Input {

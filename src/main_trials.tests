@@ -1,6 +1,6 @@
 // Trials, through the command.
 import server/scenarios
-import ./inputs { course, example, settled_example, writing_only }
+import ./inputs { course, example, settled_example, trial_example, writing_only }
 import ./main { expect_json, expect_report, with_tool }
 
 test "a course is free on the last day of its trial" with scenarios {
@@ -19,8 +19,7 @@ test "a course is free on the last day of its trial" with scenarios {
     Statistics II   7/38     0.00  750.50  300.20 on 2026-11-02
                                            0.00 on 2026-11-14
     """
-  input = example().with_trial("Statistics II", "7").with_departure("11-04", "11-01", ["11-01"])
-  with_tool(() => expect_report(input, expected))
+  with_tool(() => expect_report(trial_example(), expected))
 }
 
 test "the day after a trial its scale applies, and a trial can't make a scale worse"
