@@ -15,8 +15,8 @@
 6. A course's refund is its whole tuition if the student withdraws before or during its trial, and
    is otherwise what its scale gives. It's never negative, and never more than the tuition.
 7. The dates given for a refund's drops are exactly the days on which it drops.
-8. A student is never charged for a day of approved leave, or for a day after a leave that they
-   never came back from.
+8. A refund never drops on a day of approved leave, and a student who never came back from a leave
+   is never charged for a day after it.
 9. A notice given after every course has ended never makes the term's last meeting day count as
    completed, unless the student finished.
 10. Neither an account nor a trial changes the standing, the effective date or the days. An account
@@ -34,8 +34,8 @@ Modules:
 - A notice takes back a confirmation from an earlier day, but not one from the same day.
 - The module that's named is the one with the earliest first date, of those that the student can
   still come back for. In a tie, it's the one that's listed first.
-- Any of the term's classes make a meeting day. So a workshop that's wholly inside a short break
-  also begins a module that opens in that break.
+- A meeting day is one for every course that covers it. So a workshop that's wholly inside a short
+  break also begins a module that opens in that break.
 - A student whose notice after the term is accepted because of a leave can still confirm a module
   during that leave, and be between modules until it ends.
 - A student who never attended is taken to have stopped on the day of their first notice.
