@@ -26,6 +26,8 @@ pub proof fn leaving_later_never_refunds_more(
     } by {
       schedule = schedule_of(course, enrollment, enrollment.calendar_of(enrollment.courses))
       schedule_follows_the_rules(schedule, course, enrollment, first_day)
+
+      // The later refund comes from the same schedule, which never rises.
       schedule_follows_the_rules(schedule, course, enrollment, second_day)
       refunds.refund_never_rises(schedule, first_day, second_day)
     }

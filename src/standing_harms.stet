@@ -157,6 +157,20 @@ pub proof fn nobody_is_due_back_in_a_break(
     prove every day: Day {
       if rules.is_meeting_day(enrollment, day) { is_open(enrollment, day) }
     }
+
+    // A due date that isn't an expected day ends a leave that no expected day follows.
+    prove every course in enrollment.courses, due: Day {
+      if rules.is_awaited(enrollment, departure, course, due) and due <= meeting {
+        rules.is_expected_day(enrollment, due)
+      }
+    }
+
+    // The same goes for a student who's on leave.
+    prove every due: Day {
+      if rules.is_on_leave_until(enrollment, departure, due) and due <= meeting {
+        rules.is_expected_day(enrollment, due)
+      }
+    }
   }
 }
 
